@@ -1,0 +1,65 @@
+part of clue
+
+// The sizes of the pieces that a blank cell has ended.
+spec fn ended_pieces(line: [Bool]) -> [Int] {
+  is_filled = line.last() else return []
+  before = line[..line.size - 1]
+  if is_filled { ended_pieces(before) } else { ended_pieces(before) + [open_piece(before)] }
+}
+
+// The number of filled cells at the end of the line.
+spec fn open_piece(line: [Bool]) -> Int {
+  claim result >= 0
+
+  if line.last() == true { open_piece(line[..line.size - 1]) + 1 } else { 0 }
+}
+
+proof fn pieces_from_the_left(line: [Bool]) {
+  claim piece_sizes(line) == ended_pieces(line) + [open_piece(line)]
+
+  if line.last() is some(last) {
+    before = line[..line.size - 1]
+    pieces_from_the_left(before)
+    one_more_cell(before, last)
+    prove before + [last] == line
+  }
+}
+
+// A filled cell lengthens the last piece, and a blank one begins a new piece.
+proof fn one_more_cell(line: [Bool], cell: Bool) {
+  decreases line.size
+
+  spec sizes = piece_sizes(line)
+  spec last = sizes.size - 1
+  claim piece_sizes(line + [cell])
+    == if cell { sizes[..last] + [sizes[last] + 1] } else { sizes + [0] }
+
+  longer = line + [cell]
+  if line.find_where(is_filled => not is_filled) is some(blank) {
+    one_more_cell(line[blank + 1..], cell)
+    first_piece(line, blank)
+    first_piece(longer, blank)
+    prove longer[blank + 1..] == line[blank + 1..] + [cell]
+  } else {
+    only_piece(line)
+    if cell {
+      only_piece(longer)
+    } else {
+      first_piece(longer, line.size)
+      only_piece(longer[line.size + 1..])
+    }
+  }
+}
+
+proof fn first_piece(line: [Bool], blank: Int) {
+  require 0 <= blank < line.size and not line[blank]
+  require every i in 0..blank { line[i] }
+  claim piece_sizes(line) == [blank] + piece_sizes(line[blank + 1..])
+
+  prove line.find_where(is_filled => not is_filled) == blank
+}
+
+proof fn only_piece(line: [Bool]) {
+  require every i in 0..line.size { line[i] }
+  claim piece_sizes(line) == [Int(line.size)]
+}
