@@ -1,20 +1,20 @@
 part of clue
 
 // The sizes of the pieces that a blank cell has ended.
-spec fn ended_pieces(line: [Bool]) -> [Int] {
+pub spec fn ended_pieces(line: [Bool]) -> [Int] {
   is_filled = line.last() else return []
   before = line[..line.size - 1]
   if is_filled { ended_pieces(before) } else { ended_pieces(before) + [open_piece(before)] }
 }
 
 // The number of filled cells at the end of the line.
-spec fn open_piece(line: [Bool]) -> Int {
+pub spec fn open_piece(line: [Bool]) -> Int {
   claim result >= 0
 
   if line.last() == true { open_piece(line[..line.size - 1]) + 1 } else { 0 }
 }
 
-proof fn pieces_from_the_left(line: [Bool]) {
+pub proof fn pieces_from_the_left(line: [Bool]) {
   claim piece_sizes(line) == ended_pieces(line) + [open_piece(line)]
 
   if line.last() is some(last) {
