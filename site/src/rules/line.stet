@@ -2,6 +2,7 @@
 import ./pattern { Pattern, Places, has, place_after }
 
 part proofs/line
+part proofs/witness
 
 // What's known about a cell.
 pub type Mark = undecided | filled | blank
@@ -21,6 +22,10 @@ pub spec fn is_possible(clue: Pattern, marks: [Mark], line: [Bool]) -> Bool {
   clue.fits(line) and agrees(marks, line)
 }
 
+pub spec fn could_be(clue: Pattern, marks: [Mark], at: Int, is_filled: Bool) -> Bool {
+  any line: List<Bool> { is_possible(clue, marks, line) and line.get(at) == is_filled }
+}
+
 // Decides each cell that's the same in every possible line.
 pub fn settle(clue: Pattern, marks: [Mark]) -> List<Mark> {
   claim result.size == marks.size
@@ -31,6 +36,14 @@ pub fn settle(clue: Pattern, marks: [Mark]) -> List<Mark> {
     if is_possible(clue, marks, line) { agrees(result, line) }
   }
 
+  // It misses nothing: a cell that's left undecided could go either way. The pattern of any real
+  // line is tight.
+  claim every at in 0..marks.size {
+    if clue.is_tight() and result[at] == :undecided {
+      could_be(clue, marks, at, true) and could_be(clue, marks, at, false)
+    }
+  }
+
   ahead = reachable(clue, marks)
   behind = finishable(clue, marks)
   settled =
@@ -39,6 +52,15 @@ pub fn settle(clue: Pattern, marks: [Mark]) -> List<Mark> {
     if is_possible(clue, marks, line) { agrees(settled, line) }
   } by {
     line_stays_possible(clue, marks, ahead, behind, line)
+  }
+
+  prove every at in 0..marks.size {
+    if clue.is_tight() and settled[at] == :undecided {
+      could_be(clue, marks, at, true) and could_be(clue, marks, at, false)
+    }
+  } by {
+    place_has_a_line(clue, marks, ahead, behind, at, true)
+    place_has_a_line(clue, marks, ahead, behind, at, false)
   }
 
   settled

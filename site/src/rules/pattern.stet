@@ -7,11 +7,12 @@
 import ./clue { runs }
 
 part proofs/pattern
+part proofs/walks
 
 // A set of places in a pattern, with a bit for each.
 pub type Places = u32
 
-pub type Pattern { filled: Places = 0, size: Int = 1 } where 1 <= size <= 31
+pub type Pattern { filled: Places = 0, pub readonly size: Int = 1 } where 1 <= size <= 31
 
 pub fn Pattern.new(clue: [Size]) -> Pattern {
   claim result.spells(spelled(clue))
