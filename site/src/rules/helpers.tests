@@ -1,6 +1,7 @@
 // Tests write a filled cell as "#", a blank one as ".", and an undecided one as "?".
 import ./clue { clue_of }
 import ./line { Mark }
+import ./picture { Picture }
 
 pub fn line_of(text: Str) -> List<Bool> { text.bytes.map(letter => letter == '#') }
 
@@ -30,4 +31,9 @@ fn completions(marks: [Mark]) -> List<List<Bool>> {
   }
 
   lines
+}
+
+// Spaces separate the rows.
+pub fn picture_of(text: Str) -> Picture {
+  picture.parse(text.words().list().map(row => Text(row))) else panic("that isn't a picture")
 }

@@ -1,0 +1,70 @@
+// A rectangle of cells. A picture is a grid of Bools, and the solver works on a grid of marks.
+
+// Clues for more than 25 cells are too small to read in a newsletter.
+pub const longest_side = 25
+pub const shortest_side = 2
+
+pub type Side = Int where shortest_side <= it <= longest_side
+
+// Both count from 0, at the top left.
+pub data Cell { x: Int, y: Int }
+
+pub type Grid<T> {
+  pub readonly width: Side,
+  pub readonly height: Side,
+  pub readonly rows: List<List<T>>,
+}
+  claim @rows.size == @height
+  claim every y in 0..@rows.size { @rows[y].size == @width }
+
+pub fn Grid.filled_by<T: Owned + Copy + Equal>(
+  width: Side,
+  height: Side,
+  value_at: pure fn(Int, Int) -> T,
+) -> Grid<T> {
+  claim result.width == width and result.height == height
+  claim every y in 0..height {
+    every x in 0..width { identical(result.rows[y][x], value_at(x, y)) }
+  }
+
+  rows = List.filled_by(height, y => List.filled_by(width, x => value_at(x, y)))
+  Grid { width, height, rows }
+}
+
+pub fn Grid.has(self, cell: Cell) -> Bool { 0 <= cell.x < @width and 0 <= cell.y < @height }
+
+pub fn Grid.at<T: Copy>(self, cell: Cell) -> T { @rows[cell.y][cell.x] }
+
+pub fn Grid.set(edit self, cell: Cell, take value: T) { @rows[cell.y][cell.x] = value }
+
+// Its rows are this grid's columns.
+pub fn Grid.transposed<T: Owned + Copy + Equal>(self) -> Grid<T> {
+  claim result.width == @height and result.height == @width
+  claim every y in 0..@height {
+    every x in 0..@width { identical(result.rows[x][y], @rows[y][x]) }
+  }
+
+  Grid.filled_by(@height, @width, (x, y) => @rows[x][y])
+}
+
+pub fn Grid.set_row(edit self, y: Int, take row: List<T>) {
+  require row.size == @width
+
+  @rows[y] = row
+}
+
+pub fn Grid.count<T: Equal>(self, value: T) -> Int {
+  @rows.sum(row => row.count(other => other == value))
+}
+
+// The cells that have this value, in reading order.
+pub fn Grid.cells_with<T: Equal>(self, value: T) -> List<Cell> {
+  var cells = List<Cell>()
+  for y, row in @rows {
+    for x, other in row {
+      if other == value { cells.push(Cell { x, y }) }
+    }
+  }
+
+  cells
+}

@@ -1,0 +1,47 @@
+// A painted picture, and the clues that describe it.
+import ./clue { Clue, clue_of, runs }
+import ./grid { Cell, Grid, Side }
+
+// A cell is true if it's filled.
+pub type Picture = Grid<Bool>
+
+pub data Clues { rows: List<Clue>, columns: List<Clue> }
+
+pub fn blank(width: Side, height: Side) -> Picture {
+  Grid.filled_by(width, height, (_, _) => false)
+}
+
+// Reads rows such as "#..#", where "#" is a filled cell.
+pub fn parse(rows: [Text]) -> Picture? {
+  height = try Side.of(rows.size)
+  width = try Side.of(rows[0].size)
+  if not rows.all(row => row.size == width and row.bytes.all(letter => letter is '#' | '.')) {
+    return none
+  }
+
+  Grid.filled_by(width, height, (x, y) => rows[y][x] == '#')
+}
+
+pub fn to_text(picture: Picture) -> List<Text> {
+  picture.rows.map(row => row.map(is_filled => if is_filled { "#" } else { "." }).join(""))
+}
+
+pub spec fn describes_rows(clues: [Clue], picture: Picture) -> Bool {
+  clues.size == picture.height
+    and every y in 0..picture.height { clues[y] == runs(picture.rows[y]) }
+}
+
+// The picture is an answer to these clues.
+pub spec fn Clues.describe(self, picture: Picture) -> Bool {
+  describes_rows(@rows, picture) and describes_rows(@columns, picture.transposed())
+}
+
+pub fn Clues.of(picture: Picture) -> Clues {
+  // The clues match the painted runs exactly.
+  claim result.describe(picture)
+
+  Clues {
+    rows: picture.rows.map(row => clue_of(row)),
+    columns: picture.transposed().rows.map(column => clue_of(column)),
+  }
+}
