@@ -47,10 +47,11 @@ pub fn Grid.transposed<T: Owned + Copy + Equal>(self) -> Grid<T> {
   Grid.filled_by(@height, @width, (x, y) => @rows[x][y])
 }
 
-pub fn Grid.set_row(edit self, y: Int, take row: List<T>) {
-  require row.size == @width
+// A grid of the same size, which has these rows.
+pub fn Grid.with_rows(self, take rows: List<List<T>>) -> Grid<T> {
+  proved require rows.size == @height and every y in 0..@height { rows[y].size == @width }
 
-  @rows[y] = row
+  Grid { width: @width, height: @height, rows }
 }
 
 pub fn Grid.count<T: Equal>(self, value: T) -> Int {

@@ -1,0 +1,39 @@
+// A slow, plain solver to compare the real one with. It goes a cell at a time, and finds what a
+// line decides by trying every way to finish it.
+import random
+
+import ./clue { clue_of }
+import ./grid { Grid, Side }
+import ./helpers { settle_by_trial }
+import ./line { Mark }
+import ./picture { Picture }
+
+// The model takes twice as long for each extra cell in a line.
+pub type ShortSide = Int where 2 <= it <= 7
+
+pub data Outcome { rows: List<List<Mark>>, rounds: Int, undecided: Int }
+
+pub fn solve_by_trial(picture: Picture) -> Outcome {
+  var rows = List.filled(picture.height, List.filled(picture.width, Mark.undecided))
+  var rounds = 0
+  loop {
+    before = copy rows
+    for y, painted in picture.rows { rows[y] = settle_by_trial(clue_of(painted), rows[y]) }
+    for x in 0..picture.width {
+      wanted = clue_of(picture.rows.map(row => row[x]))
+      for y, mark in settle_by_trial(wanted, rows.map(row => row[x])) { rows[y][x] = mark }
+    }
+
+    if rows == before { break }
+    rounds += 1
+  }
+
+  undecided = rows.sum(row => row.count(mark => mark == :undecided))
+  Outcome { rows, rounds, undecided }
+}
+
+pub fn speckled(width: Side, height: Side, seed: u32, percent: Int = 45) -> Picture {
+  var numbers = random.new(seed)
+  cells = List.filled_by(width * height, _ => numbers.below(100) < percent)
+  Grid.filled_by(width, height, (x, y) => cells[y * width + x])
+}
