@@ -1,0 +1,13 @@
+import ./helpers { picture_of }
+
+fn verdict_of(text: Str) -> Verdict { Puzzle(picture_of(text)).verdict() }
+
+expect verdict_of("... ...") == :unpainted
+expect verdict_of("#. .#") == :stuck(4)
+expect verdict_of("#### .... #... .#..") == :stuck(4)
+expect verdict_of("## ##") == :ready(:gentle)
+
+expect [1, 2, 3, 4, 5, 7, 8, 40].map(rounds => difficulty(rounds).stars) == [1, 1, 2, 2, 3, 3, 4, 4]
+
+// These clues have just one answer, but it takes a trial to find it.
+test "having only one answer isn't enough" { expect verdict_of(".##. #..#") == :stuck(8) }
