@@ -11,6 +11,20 @@ pub fn blank(width: Side, height: Side) -> Picture {
   Grid.filled_by(width, height, (_, _) => false)
 }
 
+pub fn flipped(picture: Picture, cell: Cell) -> Picture {
+  // Just that one cell changes.
+  claim result.width == picture.width and result.height == picture.height
+  claim every y in 0..result.height {
+    every x in 0..result.width {
+      (result.rows[y][x] != picture.rows[y][x]) == (x == cell.x and y == cell.y)
+    }
+  }
+
+  var changed = copy picture
+  changed.set(cell, not picture.at(cell))
+  changed
+}
+
 // Reads rows such as "#..#", where "#" is a filled cell.
 pub fn parse(rows: [Text]) -> Picture? {
   height = try Side.of(rows.size)
