@@ -1,0 +1,71 @@
+// Where each part of a board is drawn. The grid's top left corner is at (0, 0), so the clues have
+// negative coordinates. Shapes are SVG paths.
+import ./clue { Clue }
+import ./grid { Cell }
+import ./picture { Clues }
+
+pub const cell_size = 20
+
+// The room for one number of a clue, and the margin round the whole board.
+const number_size = 13
+const margin = 3
+
+pub data Frame { left: Int, top: Int, width: Int, height: Int }
+
+// Has room for the longest clues that any picture of this size could have, so that the grid never
+// moves under the pointer.
+pub fn Frame.roomy(clues: Clues) -> Frame {
+  Frame.with_room(clues, clues.columns.size.ceil_div(2), clues.rows.size.ceil_div(2))
+}
+
+// Has just enough room for these clues.
+pub fn Frame.snug(clues: Clues) -> Frame {
+  Frame.with_room(clues, most_numbers(clues.rows), most_numbers(clues.columns))
+}
+
+fn Frame.with_room(clues: Clues, beside: Int, above: Int) -> Frame {
+  (left, top) = (-beside * number_size - 2 * margin, -above * number_size - 2 * margin)
+  width = clues.columns.size * cell_size + margin - left
+  height = clues.rows.size * cell_size + margin - top
+  Frame { left, top, width, height }
+}
+
+fn most_numbers(clues: [Clue]) -> Int { clues.map(clue => written(clue).size).max() else 1 }
+
+// An empty line's clue is written as 0.
+fn written(clue: Clue) -> Clue {
+  if clue.is_empty() { [0] } else { clue }
+}
+
+// One number of a clue, and the point that it's centered on.
+pub data Label { number: Int, x: Int, y: Int }
+
+pub fn row_labels(clue: Clue, y: Int) -> List<Label> {
+  numbers = written(clue)
+  List.filled_by(numbers.size, at => {
+    x = (at - numbers.size) * number_size + number_size / 2 - margin
+    Label { number: numbers[at], x, y: middle(y) }
+  })
+}
+
+pub fn column_labels(clue: Clue, x: Int) -> List<Label> {
+  row_labels(clue, x).map(label => Label { ..label, x: label.y, y: label.x })
+}
+
+pub fn middle(index: Int) -> Int { index * cell_size + cell_size / 2 }
+
+pub fn squares(cells: [Cell]) -> Text { at_each(cells, "h{cell_size}v{cell_size}h-{cell_size}z") }
+
+fn at_each(cells: [Cell], shape: Str) -> Text {
+  cells.map(cell => "M{cell.x * cell_size} {cell.y * cell_size} {shape}").join("")
+}
+
+// The grid's border, and a line after every `spacing` cells.
+pub fn grid_lines(clues: Clues, spacing: Int) -> Text {
+  (right, bottom) = (clues.columns.size * cell_size, clues.rows.size * cell_size)
+  gap = spacing * cell_size
+  var path = "M0 0H{right}V{bottom}H0z"
+  for x in gap..right by gap { path.add("M{x} 0V{bottom}") }
+  for y in gap..bottom by gap { path.add("M0 {y}H{right}") }
+  path
+}

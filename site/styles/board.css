@@ -1,0 +1,41 @@
+/* Every screen draws a board from these parts. */
+.paper {
+  padding: 0.5rem 1rem 1.25rem;
+  background: var(--paper);
+}
+
+/* Only the width is set, so that the drawing fills its box and the pointer finds the right cell. */
+.board {
+  display: block;
+  width: min(100%, max(22rem, 100svh - 15rem) * var(--shape));
+  margin-inline: auto;
+  user-select: none;
+}
+
+.clue {
+  fill: var(--ink);
+  font: 600 10px var(--font-sans);
+  letter-spacing: -0.06em;
+  text-anchor: middle;
+
+  text { dominant-baseline: central }
+}
+
+.ink { fill: var(--ink) }
+.fine-lines { fill: none; stroke: #9aa0ab; stroke-width: 0.4 }
+.heavy-lines { fill: none; stroke: #667084; stroke-width: 1 }
+.hatch-wash { fill: var(--orange); opacity: 0.2 }
+.hatch-line { fill: var(--orange) }
+
+.swatch {
+  flex: none;
+  width: 0.95em;
+  height: 0.95em;
+  border-radius: 2px;
+
+  &.hatched { background: repeating-linear-gradient(135deg, var(--orange) 0 2px, #fce3ca 2px 5px) }
+}
+
+@media (max-width: 56rem) {
+  .paper { padding: 0 0.5rem 0.75rem 0 }
+}
