@@ -15,7 +15,8 @@
   --blue: #2563d9;
 }
 
-body { background: var(--table) }
+html, body { background: var(--table) }
+h1, h2 { font-family: var(--font-heading) }
 
 .app {
   max-width: 78rem;
@@ -50,7 +51,28 @@ body { background: var(--table) }
   box-shadow: 0 1px 3px rgb(60 40 0 / 7%);
 }
 
-.desk { overflow: hidden }
+.desk {
+  overflow: hidden;
+
+  > footer {
+    padding: 0.55rem 1rem;
+    border-top: 1px solid var(--border);
+    color: var(--muted-foreground);
+    font-size: 0.8rem;
+    text-align: center;
+  }
+}
+
+.toolbar {
+  display: flex;
+  flex-wrap: wrap;
+  align-items: center;
+  gap: 0.4rem 0.25rem;
+  padding: 0.5rem 0.75rem;
+  border-bottom: 1px solid var(--border);
+
+  [aria-pressed="true"] { background: var(--primary); color: var(--primary-foreground) }
+}
 
 aside > section {
   display: grid;

@@ -1,7 +1,10 @@
+import widgets/tooltips
+
+import ./state/commands
 import ./views/paint { PaintScreen }
 
 view Page() {
-  <div class="app">
+  <div class="app" on.keydown={commands.press_key(event)}>
     <header class="masthead">
       <img src="/icon.svg" alt="" width="36" height="36"/>
       <hgroup>
@@ -10,5 +13,6 @@ view Page() {
       </hgroup>
     </header>
     <main><PaintScreen/></main>
+    <tooltips.Tooltips/>
   </div>
 }

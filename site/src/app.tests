@@ -1,6 +1,6 @@
 import test_tabs { open_tab }
 
-import ./reading { cells_in, column_clues, row_clues, verdict }
+import ./helpers { cells_in, column_clues, row_clues, verdict }
 
 with test_tabs
 

@@ -1,13 +1,13 @@
 /* Every screen draws a board from these parts. */
 .paper {
-  padding: 0.5rem 1rem 1.25rem;
+  padding: 0.75rem 1rem;
   background: var(--paper);
 }
 
 /* Only the width is set, so that the drawing fills its box and the pointer finds the right cell. */
 .board {
   display: block;
-  width: min(100%, max(22rem, 100svh - 15rem) * var(--shape));
+  width: min(100%, max(22rem, 100svh - 14rem) * var(--shape));
   margin-inline: auto;
   user-select: none;
 }
@@ -21,11 +21,26 @@
   text { dominant-baseline: central }
 }
 
+.band { fill: #f3eee1 }
+.bare { fill: var(--paper) }
 .ink { fill: var(--ink) }
 .fine-lines { fill: none; stroke: #9aa0ab; stroke-width: 0.4 }
 .heavy-lines { fill: none; stroke: #667084; stroke-width: 1 }
 .hatch-wash { fill: var(--orange); opacity: 0.2 }
 .hatch-line { fill: var(--orange) }
+
+.surface {
+  cursor: crosshair;
+  outline: none;
+  touch-action: pinch-zoom;
+
+  /* The parts come and go during a stroke, so a finger has to hold on to the board itself. */
+  * { pointer-events: none }
+}
+
+.crosshair { fill: var(--blue); opacity: 0.09 }
+.cursor { fill: none; stroke: #4d8bff; stroke-width: 2 }
+.surface:not(.pointed-at, :focus-visible) :is(.crosshair, .cursor) { visibility: hidden }
 
 .swatch {
   flex: none;
@@ -37,5 +52,5 @@
 }
 
 @media (max-width: 56rem) {
-  .paper { padding: 0 0.5rem 0.75rem 0 }
+  .paper { padding: 0.4rem 0.25rem }
 }

@@ -10,6 +10,9 @@ pub const cell_size = 20
 const number_size = 13
 const margin = 3
 
+// No screen is this many cells across.
+const farthest_cell = 10_000
+
 pub data Frame { left: Int, top: Int, width: Int, height: Int }
 
 // Has room for the longest clues that any picture of this size could have, so that the grid never
@@ -28,6 +31,27 @@ fn Frame.with_room(clues: Clues, beside: Int, above: Int) -> Frame {
   width = clues.columns.size * cell_size + margin - left
   height = clues.rows.size * cell_size + margin - top
   Frame { left, top, width, height }
+}
+
+// The cell that's at these fractions of the frame's width and height. It may be off the grid.
+pub fn Frame.cell_at(self, across: F64, down: F64) -> Cell {
+  Cell {
+    x: index_at(F64(@left) + across * F64(@width)),
+    y: index_at(F64(@top) + down * F64(@height)),
+  }
+}
+
+fn index_at(position: F64) -> Int {
+  (position / F64(cell_size)).floor().to_int_clamped(-farthest_cell, farthest_cell)
+}
+
+// A row's strip of the board, with its clue.
+pub fn row_band(frame: Frame, y: Int) -> Text {
+  "M{frame.left} {y * cell_size} h{frame.width - margin}v{cell_size}H{frame.left}z"
+}
+
+pub fn column_band(frame: Frame, x: Int) -> Text {
+  "M{x * cell_size} {frame.top} h{cell_size}v{frame.height - margin}h-{cell_size}z"
 }
 
 fn most_numbers(clues: [Clue]) -> Int { clues.map(clue => written(clue).size).max() else 1 }

@@ -9,6 +9,8 @@ pub type Side = Int where shortest_side <= it <= longest_side
 // Both count from 0, at the top left.
 pub data Cell { x: Int, y: Int }
 
+pub fn Cell.name(self) -> Text { "row {@y + 1}, column {@x + 1}" }
+
 pub type Grid<T> {
   pub readonly width: Side,
   pub readonly height: Side,
@@ -32,6 +34,15 @@ pub fn Grid.filled_by<T: Owned + Copy + Equal>(
 }
 
 pub fn Grid.has(self, cell: Cell) -> Bool { 0 <= cell.x < @width and 0 <= cell.y < @height }
+
+pub fn Grid.nearest(self, cell: Cell) -> Cell {
+  claim @has(result)
+
+  Cell { x: cell.x.clamp(0, @width - 1), y: cell.y.clamp(0, @height - 1) }
+}
+
+// The cell's reflection, from left to right.
+pub fn Grid.opposite(self, cell: Cell) -> Cell { Cell { ..cell, x: @width - 1 - cell.x } }
 
 pub fn Grid.at<T: Copy>(self, cell: Cell) -> T { @rows[cell.y][cell.x] }
 

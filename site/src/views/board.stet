@@ -1,7 +1,27 @@
-// The parts that every board is drawn from. They go inside an <svg>.
-import ../rules/drawing { Label, column_labels, grid_lines, row_labels, squares }
+// The parts that every board is drawn from.
+import ../rules/drawing {
+  Frame, Label, cell_size, column_band, column_labels, grid_lines, row_band, row_labels, squares,
+}
 import ../rules/grid { Cell }
 import ../rules/picture { Clues }
+
+pub view Board(frame: Frame, children: view(), ...svg) {
+  <svg
+    class="board"
+    viewBox="{frame.left} {frame.top} {frame.width} {frame.height}"
+    style.--shape={F64(frame.width) / F64(frame.height)}
+    ...
+  >
+    children()
+  </svg>
+}
+
+// Every other clue is tinted, to lead the eye to its line.
+pub view Bands(frame: Frame, clues: Clues) {
+  for y in 0..clues.rows.size by 2 { <path class="band" d={row_band(frame, y)}/> }
+  for x in 0..clues.columns.size by 2 { <path class="band" d={column_band(frame, x)}/> }
+  <rect class="bare" width={clues.columns.size * cell_size} height={clues.rows.size * cell_size}/>
+}
 
 pub view ClueNumbers(clues: Clues) {
   for y, clue in clues.rows key y {

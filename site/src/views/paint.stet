@@ -1,31 +1,32 @@
 // The screen where the picture is painted.
-import ../rules/drawing { Frame }
-import ../rules/puzzle { Puzzle }
-import ../rules/samples
+import ../state/studio
 import ./board { ClueNumbers, GridLines, Ink, Shading }
+import ./surface { Surface }
+import ./toolbar { Toolbar }
 import ./verdict { VerdictCard }
 
 pub view PaintScreen() {
-  live puzzle = Puzzle(samples.teacup)
-  live frame = Frame.roomy(@puzzle.clues)
-
   <div class="screen">
-    <section class="desk" aria-label="Picture">
-      <div class="paper">
-        <svg
-          class="board"
-          viewBox="{@frame.left} {@frame.top} {@frame.width} {@frame.height}"
-          style.--shape={F64(@frame.width) / F64(@frame.height)}
-          role="img"
-          aria-label="The picture"
-        >
-          <ClueNumbers clues={@puzzle.clues}/>
-          <Ink cells={@puzzle.picture.cells_with(true)}/>
-          <Shading cells={@puzzle.undecided_cells()}/>
-          <GridLines clues={@puzzle.clues}/>
-        </svg>
-      </div>
+    <section class="desk">
+      <Toolbar/>
+      <Surface
+        label="Your picture"
+        clues={studio.current.clues}
+        inked={studio.current.picture}
+        on.press={studio.begin_stroke(value.cell, value.is_secondary)}
+        on.move={studio.extend_stroke(value)}
+        on.release={studio.end_stroke()}
+      >
+        <ClueNumbers clues={studio.current.clues}/>
+        <Ink cells={studio.current.picture.cells_with(true)}/>
+        <Shading cells={studio.current.undecided_cells()}/>
+        <GridLines clues={studio.current.clues}/>
+      </Surface>
+      <footer>
+        "Drag to paint. Start on a filled cell to erase."
+        <span class="wide-only">" Or use the arrow keys and Space."</span>
+      </footer>
     </section>
-    <aside><VerdictCard puzzle={@puzzle}/></aside>
+    <aside><VerdictCard puzzle={studio.current}/></aside>
   </div>
 }

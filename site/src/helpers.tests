@@ -1,7 +1,7 @@
-// Helpers for page tests, which read a board back from what's drawn.
+// Helpers for page tests, which draw on a board and read it back.
 import test_tabs { BrowserTab, css }
 
-import ./rules/drawing { cell_size }
+import ./rules/drawing { cell_size, middle }
 
 // The cells that a path covers, as "x,y" in the order that they're drawn.
 pub fn cells_in(tab: BrowserTab, selector: Str) -> Text {
@@ -24,3 +24,17 @@ pub fn column_clues(tab: BrowserTab, board: Str = ".desk") -> Text {
 }
 
 pub fn verdict(tab: BrowserTab) -> Text { tab.texts(css(".verdict h2")).join("") }
+
+pub fn point_at(tab: BrowserTab, x: Int, y: Int) {
+  tab.point_at(css(".surface"), F64(middle(x)), F64(middle(y)))
+}
+
+// Presses on the first cell, and drags through the others.
+pub fn drag(tab: BrowserTab, cells: [(Int, Int)]) {
+  for at, (x, y) in cells {
+    point_at(tab, x, y)
+    if at == 0 { tab.pointer_down() }
+  }
+
+  tab.pointer_up()
+}

@@ -1,0 +1,53 @@
+// The picture that's being worked on, and its history.
+import extra/undo { History }
+
+import ../rules/grid { Cell }
+import ../rules/picture { Picture }
+import ../rules/puzzle { Puzzle }
+import ../rules/samples
+import ../rules/stroke { Stroke }
+
+var kept = samples.teacup
+var history = History<Picture>.new(max_steps: 200)
+var stroke: Stroke<Bool>? = none
+
+pub var is_mirrored = false
+
+// All that the page shows comes from this, so nothing can lag behind the picture.
+pub live current = Puzzle(@stroke?.grid else @kept)
+
+pub live can_undo = @history.can_undo()
+pub live can_redo = @history.can_redo()
+
+pub fn toggle_mirror() { @is_mirrored = not @is_mirrored }
+
+// A stroke that begins on a filled cell erases.
+pub fn begin_stroke(cell: Cell, always_erases: Bool) {
+  end_stroke()
+  is_filling = not always_erases and not @kept.at(cell)
+  @stroke = Stroke(@kept, cell, is_filling, is_mirrored: @is_mirrored)
+}
+
+pub fn extend_stroke(cell: Cell) {
+  if edit @stroke is some(stroke) { stroke.extend_to(cell) }
+}
+
+pub fn end_stroke() {
+  if @stroke.take() is some(ended) { keep(ended.grid) }
+}
+
+fn keep(picture: Picture) {
+  if picture == @kept { return }
+  @history.record(@kept)
+  @kept = picture
+}
+
+pub fn step_back() {
+  end_stroke()
+  @history.undo(edit @kept)
+}
+
+pub fn step_forward() {
+  end_stroke()
+  @history.redo(edit @kept)
+}

@@ -1,0 +1,77 @@
+import test_tabs { css, open_tab }
+
+import ../helpers { cells_in, column_clues, drag, point_at, row_clues, verdict }
+
+with test_tabs
+
+test "the clues and the shading follow a stroke before it ends" {
+  tab = open_tab("/")
+  point_at(tab, 3, 0)
+  tab.pointer_down()
+  expect row_clues(tab).starts_with("2 1 | 1 1 |")
+  expect column_clues(tab).starts_with("1 | 6 2 | 1 2 2 | 2 1 5 4 |")
+  expect cells_in(tab, ".shading") == "7,0 8,0 7,1 8,1 7,2 8,2 7,3 8,3"
+  point_at(tab, 8, 0)
+  tab.pointer_up()
+  point_at(tab, 12, 0)
+  expect row_clues(tab).starts_with("6 | 1 1 |")
+  expect cells_in(tab, ".surface .ink").starts_with("3,0 4,0 5,0 6,0 7,0 8,0 3,1 7,1 ")
+  expect cells_in(tab, ".shading") == "" and verdict(tab) == "Ready to print"
+}
+
+test "a stroke that starts on ink erases, and is undone as one step" {
+  tab = open_tab("/")
+  expect tab.is_disabled("Undo")
+  drag(tab, [(4, 0), (9, 0)])
+  expect row_clues(tab).starts_with("0 | 1 1 |")
+  tab.click("Undo")
+  expect row_clues(tab).starts_with("1 1 | 1 1 |") and tab.is_disabled("Undo")
+  tab.press("ctrl+shift+z")
+  expect row_clues(tab).starts_with("0 | 1 1 |") and tab.is_disabled("Redo")
+}
+
+test "a press on the clues paints nothing, even if it's dragged onto the grid" {
+  tab = open_tab("/")
+  drag(tab, [(-1, 0), (2, 0)])
+  expect row_clues(tab).starts_with("1 1 |") and tab.is_disabled("Undo")
+}
+
+test "Undo in the middle of a stroke takes it back and ends it" {
+  tab = open_tab("/")
+  point_at(tab, 0, 0)
+  tab.pointer_down()
+  tab.press("ctrl+z")
+  point_at(tab, 2, 0)
+  tab.pointer_up()
+  expect row_clues(tab).starts_with("1 1 |") and tab.is_disabled("Undo")
+}
+
+test "the mirror paints both sides" {
+  tab = open_tab("/")
+  tab.click("Mirror")
+  drag(tab, [(0, 0), (1, 0)])
+  expect cells_in(tab, ".surface .ink").starts_with("0,0 1,0 4,0 8,0 13,0 14,0 3,1 ")
+}
+
+test "the keyboard paints while Space is held, and stops at the edge" {
+  tab = open_tab("/")
+  tab.focus("Your picture")
+  tab.press("left")
+  tab.key_down("space")
+  tab.press("right")
+  tab.key_up("space")
+  tab.press("right")
+  expect row_clues(tab).starts_with("2 1 1 |")
+  expect tab.texts(css(".paper [aria-live]")) == ["row 1, column 3, not filled"]
+}
+
+test "a second finger is ignored, and an interrupted stroke is kept" {
+  tab = open_tab("/")
+  tab.finger_down("Your picture", 10.0, 10.0)
+  tab.finger_move("Your picture", 30.0, 10.0)
+  tab.finger_down("Your picture", 250.0, 10.0, finger: 2)
+  tab.cancel_touch()
+  expect row_clues(tab).starts_with("2 1 1 |") and tab.is_enabled("Undo")
+  drag(tab, [(14, 0)])
+  expect row_clues(tab).starts_with("2 1 1 1 |")
+}

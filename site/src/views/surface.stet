@@ -1,0 +1,110 @@
+// A board that can be drawn on with a mouse, a finger or the keyboard.
+import ../rules/drawing { Frame, column_band, row_band, squares }
+import ../rules/grid { Cell }
+import ../rules/picture { Clues, Picture }
+import ./board { Bands, Board }
+
+// `is_secondary` is for the right mouse button, or a press with Shift held.
+pub data Press { cell: Cell, is_secondary: Bool }
+
+const right_button = 2
+
+table arrow_step(key: Str) -> (Int, Int)? {
+  "ArrowLeft"  => (-1, 0)
+  "ArrowRight" => (1, 0)
+  "ArrowUp"    => (0, -1)
+  "ArrowDown"  => (0, 1)
+  else         => none
+}
+
+// A press is always on the grid, but a drag may leave it.
+pub view Surface(
+  label: Str,
+  clues: Clues,
+  inked: Picture,
+  on.press: Press,
+  on.move: Cell,
+  on.release,
+  children: view(),
+) {
+  var cursor = Cell { x: 0, y: 0 }
+  var is_pointed_at = false
+
+  // Only the pointer that began a stroke can go on with it, so a resting palm draws nothing.
+  var holder: Int? = none
+
+  live frame = Frame.roomy(clues)
+  live shown_cursor = inked.nearest(@cursor)
+
+  fn cell_under(event: PointerEvent) -> Cell {
+    @frame.cell_at(event.x / event.width, event.y / event.height)
+  }
+
+  fn press_pointer(event: PointerEvent) {
+    cell = cell_under(event)
+    if (@holder else event.id) != event.id or not inked.has(cell) { return }
+    if event.button != 0 and event.button != right_button { return }
+    (@holder, @cursor) = (event.id, cell)
+    on.press(Press { cell, is_secondary: event.button == right_button or event.shift })
+  }
+
+  fn move_pointer(event: PointerEvent) {
+    if (@holder else event.id) != event.id { return }
+    cell = cell_under(event)
+    @is_pointed_at = inked.has(cell)
+    if cell == @cursor { return }
+    @cursor = cell
+    if @holder is not none { on.move(cell) }
+  }
+
+  fn release() {
+    @holder = none
+    on.release()
+  }
+
+  // Holding Space is like holding the mouse button.
+  fn press_key(event: KeyEvent) {
+    if event.ctrl or event.meta or event.alt { return }
+    if event.key == " " {
+      event.prevent_default()
+      if not event.repeat {
+        on.press(Press { cell: @shown_cursor, is_secondary: event.shift })
+      }
+    } else if arrow_step(event.key) is some((across, down)) {
+      event.prevent_default()
+      @cursor = inked.nearest(Cell { x: @shown_cursor.x + across, y: @shown_cursor.y + down })
+      on.move(@cursor)
+    }
+  }
+
+  <div class="paper">
+    <Board
+      frame={@frame}
+      class="surface"
+      class.pointed-at={@is_pointed_at}
+      role="application"
+      aria-label={label}
+      tabindex="0"
+      on.pointerdown={press_pointer(event)}
+      on.pointermove={move_pointer(event)}
+      on.pointerup={if @holder == event.id { release() }}
+      on.pointercancel={if @holder == event.id { release() }}
+      on.pointerleave={@is_pointed_at = false}
+      on.contextmenu={event.prevent_default()}
+      on.keydown={press_key(event)}
+      on.keyup={if event.key == " " { release() }}
+      on.blur={release()}
+    >
+      <Bands frame={@frame} clues={clues}/>
+      <path
+        class="crosshair"
+        d={row_band(@frame, @shown_cursor.y) + column_band(@frame, @shown_cursor.x)}
+      />
+      children()
+      <path class="cursor" d={squares([@shown_cursor])}/>
+    </Board>
+    <p class="sr-only" aria-live={if @is_pointed_at { "off" } else { "polite" }}>
+      "{@shown_cursor.name()}, {if inked.at(@shown_cursor) { "filled" } else { "not filled" }}"
+    </p>
+  </div>
+}
