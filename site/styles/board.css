@@ -26,6 +26,7 @@
 .ink { fill: var(--ink) }
 .fine-lines { fill: none; stroke: #9aa0ab; stroke-width: 0.4 }
 .heavy-lines { fill: none; stroke: #667084; stroke-width: 1 }
+.would-settle { fill: #2fc47e; opacity: 0.45 }
 .hatch-wash { fill: var(--orange); opacity: 0.2 }
 .hatch-line { fill: var(--orange) }
 

@@ -30,7 +30,7 @@ pub fn Advice.search(picture: Picture) -> Advice {
     }
   }
 
-  suggestions.sort_by(suggestion => (suggestion.left, like_neighbors(picture, suggestion.cell)))
+  suggestions.sort_by(suggestion => (suggestion.left, damage(picture, suggestion.cell)))
   Advice { picture, suggestions }
 }
 
@@ -43,11 +43,11 @@ pub fn Advice.about(self, picture: Picture) -> List<Suggestion>? {
   if @picture == picture { copy @suggestions } else { none }
 }
 
-// Of two changes that help equally, the better is on an outline, where it doesn't leave a speck or
-// a hole. This counts the cells around one that it would no longer match.
-fn like_neighbors(picture: Picture, cell: Cell) -> Int {
-  [(-1, 0), (1, 0), (0, -1), (0, 1)].count(((across, down)) => {
-    neighbor = Cell { x: cell.x + across, y: cell.y + down }
-    (picture.has(neighbor) and picture.at(neighbor)) == picture.at(cell)
-  })
+// Of two changes that help equally, the better is the one that shows less. So a change costs 1 for
+// each neighbor that it would no longer match, and 2 more if it takes away something painted.
+fn damage(picture: Picture, cell: Cell) -> Int {
+  is_filled = picture.at(cell)
+  unmatched =
+    cell.neighbors().count(other => (picture.has(other) and picture.at(other)) == is_filled)
+  if is_filled { unmatched + 2 } else { unmatched }
 }

@@ -9,6 +9,12 @@ pub type Side = Int where shortest_side <= it <= longest_side
 // Both count from 0, at the top left.
 pub data Cell { x: Int, y: Int }
 
+pub fn Cell.moved(self, across: Int, down: Int) -> Cell { Cell { x: @x + across, y: @y + down } }
+
+pub fn Cell.neighbors(self) -> [Cell; 4] {
+  [@moved(-1, 0), @moved(1, 0), @moved(0, -1), @moved(0, 1)]
+}
+
 pub fn Cell.name(self) -> Text { "row {@y + 1}, column {@x + 1}" }
 
 pub type Grid<T> {

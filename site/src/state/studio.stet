@@ -36,6 +36,12 @@ pub fn end_stroke() {
   if @stroke.take() is some(ended) { keep(ended.grid) }
 }
 
+// Makes a change that Undo takes back as one step.
+pub fn change(changed: fn(Picture) -> Picture) {
+  end_stroke()
+  keep(changed(@kept))
+}
+
 fn keep(picture: Picture) {
   if picture == @kept { return }
   @history.record(@kept)

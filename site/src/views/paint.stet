@@ -1,6 +1,9 @@
 // The screen where the picture is painted.
+import ../rules/drawing { squares }
+import ../state/adviser
 import ../state/studio
 import ./board { ClueNumbers, GridLines, Ink, Shading }
+import ./suggestions { Pins, SuggestionsCard }
 import ./surface { Surface }
 import ./toolbar { Toolbar }
 import ./verdict { VerdictCard }
@@ -19,14 +22,19 @@ pub view PaintScreen() {
       >
         <ClueNumbers clues={studio.current.clues}/>
         <Ink cells={studio.current.picture.cells_with(true)}/>
-        <Shading cells={studio.current.undecided_cells()}/>
+        <Shading cells={adviser.shaded}/>
+        <path class="would-settle" d={squares(adviser.would_settle)}/>
         <GridLines clues={studio.current.clues}/>
+        <Pins/>
       </Surface>
       <footer>
         "Drag to paint. Start on a filled cell to erase."
         <span class="wide-only">" Or use the arrow keys and Space."</span>
       </footer>
     </section>
-    <aside><VerdictCard puzzle={studio.current}/></aside>
+    <aside>
+      <VerdictCard puzzle={studio.current}/>
+      if studio.current.undecided() > 0 { <SuggestionsCard/> }
+    </aside>
   </div>
 }

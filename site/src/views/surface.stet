@@ -72,7 +72,7 @@ pub view Surface(
       }
     } else if arrow_step(event.key) is some((across, down)) {
       event.prevent_default()
-      @cursor = inked.nearest(Cell { x: @shown_cursor.x + across, y: @shown_cursor.y + down })
+      @cursor = inked.nearest(@shown_cursor.moved(across, down))
       on.move(@cursor)
     }
   }

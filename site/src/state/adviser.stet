@@ -1,0 +1,57 @@
+// Looks for helpful changes whenever the picture is stuck. A large search takes a second or two, so
+// it runs in a worker while the painting goes on.
+import worker
+
+import ../rules/advice { Advice, Suggestion }
+import ../rules/grid { Cell }
+import ../rules/picture { flipped }
+import ../rules/puzzle { Puzzle }
+import ./studio
+
+const most_shown = 5
+
+// A stroke changes the picture many times a second, so a search waits for it to rest.
+const rest = 150ms
+
+var advice: Advice? = none
+var considered: Cell? = none
+
+// It's none until the picture that's on the screen has been searched.
+pub live found: List<Suggestion>? = @advice?.about(studio.current.picture)
+
+pub live best: List<Suggestion> = if @found is some(found) {
+  found[..min(found.size, most_shown)]
+} else {
+  []
+}
+
+// The suggestion that the pointer or the focus is on.
+pub live previewed: Cell? = @best.first_where(suggestion => suggestion.cell == @considered)?.cell
+
+// The cells to shade, which during a preview are those that the change would leave undecided.
+pub live shaded = match @previewed {
+  some(cell) => Puzzle(flipped(studio.current.picture, cell)).undecided_cells()
+  none => studio.current.undecided_cells()
+}
+
+pub live would_settle =
+  studio.current.undecided_cells().filter(cell => @previewed is not none and not @shaded.has(cell))
+
+task search {
+  run while studio.current.undecided() > 0
+  restart on studio.current.picture
+
+  @considered = none
+  await sleep(rest)
+  picture = studio.current.picture
+  @advice = await worker.run(() => Advice.search(picture)) else Advice.search(picture)
+}
+
+pub fn consider(cell: Cell?) { @considered = cell }
+
+// A second click on a suggestion does nothing, since by then it's about an older picture.
+pub fn accept(suggestion: Suggestion) {
+  if not @best.has(suggestion) { return }
+  @considered = none
+  studio.change(picture => flipped(picture, suggestion.cell))
+}

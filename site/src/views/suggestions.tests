@@ -1,0 +1,61 @@
+import test_tabs { BrowserTab, css, open_tab, wait }
+
+import ../helpers { cells_in, drag, row_clues, verdict }
+
+with test_tabs
+
+const first_offer = css("li:first-child .offer")
+
+fn offers(tab: BrowserTab) -> List<Text> {
+  wait(1s)
+  tab.texts(css(".offer"))
+}
+
+test "two suggestions mend the teacup, and each does what it said" {
+  tab = open_tab("/")
+  expect offers(tab) == [
+    "1 Fill row 2, column 5 Leaves 8",
+    "2 Fill row 2, column 9 Leaves 8",
+    "3 Fill row 3, column 4 Leaves 8",
+    "4 Fill row 3, column 8 Leaves 8",
+    "5 Fill row 1, column 4 Leaves 8",
+  ]
+  expect tab.is_visible("The best 5 of 24.")
+  expect tab.count(css(".pin")) == 5
+  tab.click(first_offer)
+  expect verdict(tab) == "8 cells undecided"
+  expect offers(tab)[0] == "1 Fill row 2, column 9 Settles all"
+  tab.click(first_offer)
+  expect verdict(tab) == "Ready to print"
+  expect offers(tab).is_empty() and tab.count(css(".pin")) == 0
+}
+
+test "pointing at a suggestion shows what it would settle, and changes nothing" {
+  tab = open_tab("/")
+  wait(1s)
+  tab.hover(first_offer)
+  expect cells_in(tab, ".would-settle") == "3,0 4,0 3,1 4,1 3,2 4,2 3,3 4,3"
+  expect cells_in(tab, ".shading") == "7,0 8,0 7,1 8,1 7,2 8,2 7,3 8,3"
+  pin = css(".pin:not(.faded) circle")
+  expect tab.attribute(pin, "cx") == "90" and tab.attribute(pin, "cy") == "30"
+  tab.hover(css("h1"))
+  expect cells_in(tab, ".would-settle") == ""
+  expect verdict(tab) == "16 cells undecided" and tab.is_disabled("Undo")
+}
+
+test "suggestions go as soon as the picture changes" {
+  tab = open_tab("/")
+  wait(1s)
+  drag(tab, [(3, 0)])
+  expect tab.count(css(".offer, .pin")) == 0 and tab.is_visible("Trying every cell…")
+  expect offers(tab)[0].ends_with("Settles all")
+}
+
+test "a suggestion can be undone" {
+  tab = open_tab("/")
+  before = offers(tab)
+  tab.click(first_offer)
+  expect row_clues(tab).starts_with("1 1 | 2 1 |")
+  tab.click("Undo")
+  expect offers(tab) == before
+}
