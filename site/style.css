@@ -71,6 +71,8 @@ h1, h2 { font-family: var(--font-heading) }
   padding: 0.5rem 0.75rem;
   border-bottom: 1px solid var(--border);
 
+  .divider { height: 1.25rem; margin-inline: 0.2rem; border-inline-start: 1px solid var(--border) }
+  .size { display: flex; align-items: center; gap: 0.35rem; margin-inline-start: auto }
   [aria-pressed="true"] { background: var(--primary); color: var(--primary-foreground) }
 }
 

@@ -38,3 +38,14 @@ pub fn drag(tab: BrowserTab, cells: [(Int, Int)]) {
 
   tab.pointer_up()
 }
+
+pub fn choose_tool(tab: BrowserTab, label: Str) {
+  tab.click("More tools")
+  tab.click(label)
+}
+
+pub fn start_blank(tab: BrowserTab, width: Int, height: Int) {
+  tab.type("Width", "{width}")
+  tab.type("Height", "{height}")
+  choose_tool(tab, "Clear")
+}

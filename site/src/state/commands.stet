@@ -1,12 +1,22 @@
 // The painting commands. One table feeds the buttons, their tooltips and the keys.
 import widgets/shortcuts
 
+import ../rules/edits { inverted, shifted }
+import ../rules/picture { blank }
 import ./studio
 
-pub table Command | label: Str | keys: Str     | hint: Str {
-  mirror          | "Mirror"   | "m"           | "M"
-  undo            | "Undo"     | "mod+z"       | "Ctrl/⌘ Z"
-  redo            | "Redo"     | "mod+shift+z" | "Ctrl/⌘ Shift Z"
+pub table Command | label: Str   | keys: Str     | hint: Str {
+  pen             | "Pen"        | "p"           | "P"
+  bucket          | "Bucket"     | "b"           | "B"
+  mirror          | "Mirror"     | "m"           | "M"
+  undo            | "Undo"       | "mod+z"       | "Ctrl/⌘ Z"
+  redo            | "Redo"       | "mod+shift+z" | "Ctrl/⌘ Shift Z"
+  move_left       | "Move left"  | "a"           | "A"
+  move_right      | "Move right" | "d"           | "D"
+  move_up         | "Move up"    | "w"           | "W"
+  move_down       | "Move down"  | "s"           | "S"
+  invert          | "Invert"     | "i"           | "I"
+  clear           | "Clear"      | ""            | ""
 }
 
 const bindings = Command.all.map(id => shortcuts.Command { id, label: id.label, keys: id.keys })
@@ -19,8 +29,16 @@ pub fn press_key(event: KeyEvent) {
 
 pub fn run(command: Command) {
   match command {
+    :pen => studio.choose_tool(:pen)
+    :bucket => studio.choose_tool(:bucket)
     :mirror => studio.toggle_mirror()
     :undo => studio.step_back()
     :redo => studio.step_forward()
+    :move_left => studio.change(picture => shifted(picture, -1, 0))
+    :move_right => studio.change(picture => shifted(picture, 1, 0))
+    :move_up => studio.change(picture => shifted(picture, 0, -1))
+    :move_down => studio.change(picture => shifted(picture, 0, 1))
+    :invert => studio.change(inverted)
+    :clear => studio.change(picture => blank(picture.width, picture.height))
   }
 }

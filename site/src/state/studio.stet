@@ -1,16 +1,20 @@
 // The picture that's being worked on, and its history.
 import extra/undo { History }
 
+import ../rules/edits { flooded }
 import ../rules/grid { Cell }
 import ../rules/picture { Picture }
 import ../rules/puzzle { Puzzle }
 import ../rules/samples
 import ../rules/stroke { Stroke }
 
+pub type Tool = pen | bucket
+
 var kept = samples.teacup
 var history = History<Picture>.new(max_steps: 200)
 var stroke: Stroke<Bool>? = none
 
+pub var tool = Tool.pen
 pub var is_mirrored = false
 
 // All that the page shows comes from this, so nothing can lag behind the picture.
@@ -19,13 +23,23 @@ pub live current = Puzzle(@stroke?.grid else @kept)
 pub live can_undo = @history.can_undo()
 pub live can_redo = @history.can_redo()
 
+pub fn choose_tool(chosen: Tool) { @tool = chosen }
+
 pub fn toggle_mirror() { @is_mirrored = not @is_mirrored }
 
 // A stroke that begins on a filled cell erases.
 pub fn begin_stroke(cell: Cell, always_erases: Bool) {
   end_stroke()
   is_filling = not always_erases and not @kept.at(cell)
-  @stroke = Stroke(@kept, cell, is_filling, is_mirrored: @is_mirrored)
+  match @tool {
+    :pen => @stroke = Stroke(@kept, cell, is_filling, is_mirrored: @is_mirrored)
+    :bucket => pour(cell, is_filling)
+  }
+}
+
+fn pour(cell: Cell, is_filling: Bool) {
+  poured = flooded(@kept, cell, is_filling)
+  keep(if @is_mirrored { flooded(poured, @kept.opposite(cell), is_filling) } else { poured })
 }
 
 pub fn extend_stroke(cell: Cell) {

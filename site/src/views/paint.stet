@@ -28,7 +28,10 @@ pub view PaintScreen() {
         <Pins/>
       </Surface>
       <footer>
-        "Drag to paint. Start on a filled cell to erase."
+        match studio.tool {
+          :pen => "Drag to paint. Start on a filled cell to erase."
+          :bucket => "Press a blank area to fill it, or a filled one to erase it."
+        }
         <span class="wide-only">" Or use the arrow keys and Space."</span>
       </footer>
     </section>
