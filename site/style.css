@@ -35,6 +35,8 @@ h1, h2 { font-family: var(--font-heading) }
   p { margin: 0; font-size: 0.85rem }
 }
 
+.app > .alert { margin-bottom: 1rem }
+
 .screen {
   display: grid;
   grid-template-columns: minmax(0, 1fr) 21rem;
@@ -74,6 +76,13 @@ h1, h2 { font-family: var(--font-heading) }
   .divider { height: 1.25rem; margin-inline: 0.2rem; border-inline-start: 1px solid var(--border) }
   .size { display: flex; align-items: center; gap: 0.35rem; margin-inline-start: auto }
   [aria-pressed="true"] { background: var(--primary); color: var(--primary-foreground) }
+
+  .name {
+    flex: 1 1 8rem;
+    width: 8rem;
+    margin-inline: 0.25rem;
+    font: 600 1.1rem var(--font-heading);
+  }
 }
 
 aside > section {

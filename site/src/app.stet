@@ -1,6 +1,7 @@
 import widgets/tooltips
 
 import ./state/commands
+import ./state/studio
 import ./views/paint { PaintScreen }
 
 view Page() {
@@ -12,6 +13,11 @@ view Page() {
         <p>"Paint a picture. Print a nonogram."</p>
       </hgroup>
     </header>
+    if studio.is_unreadable {
+      <p class="alert warning" role="alert">
+        "The pictures saved in this browser couldn't be read, so this is a fresh start."
+      </p>
+    }
     <main><PaintScreen/></main>
     <tooltips.Tooltips/>
   </div>

@@ -1,4 +1,5 @@
-// The picture that's being worked on, and its history.
+// The saved pictures, the one that's being worked on, and its history.
+import storage
 import extra/undo { History }
 
 import ../rules/edits { flooded }
@@ -6,11 +7,25 @@ import ../rules/grid { Cell }
 import ../rules/picture { Picture }
 import ../rules/puzzle { Puzzle }
 import ../rules/samples
+import ../rules/shelf { Entry, Shelf }
 import ../rules/stroke { Stroke }
 
 pub type Tool = pen | bucket
 
-var kept = samples.teacup
+live saved = storage.slot(
+  "shelf",
+  Shelf("Time for tea", samples.teacup),
+  area: :unsent,
+  on.outside_change: forget_history(),
+)
+
+pub live is_unreadable = @saved.is_unreadable
+pub live entries = @saved.value.entries
+pub live open_entry = @entries[0]
+
+// The picture without the stroke that's under way.
+live kept = @open_entry.picture
+
 var history = History<Picture>.new(max_steps: 200)
 var stroke: Stroke<Bool>? = none
 
@@ -59,15 +74,27 @@ pub fn change(changed: fn(Picture) -> Picture) {
 fn keep(picture: Picture) {
   if picture == @kept { return }
   @history.record(@kept)
-  @kept = picture
+  save(Entry { ..@open_entry, picture })
 }
+
+fn save(entry: Entry) { @saved.change(it => it.update(entry)) }
+
+pub fn rename(name: Str) { save(Entry { ..@open_entry, name }) }
 
 pub fn step_back() {
   end_stroke()
-  @history.undo(edit @kept)
+  var entry = copy @open_entry
+  if @history.undo(edit entry.picture) { save(entry) }
 }
 
 pub fn step_forward() {
   end_stroke()
-  @history.redo(edit @kept)
+  var entry = copy @open_entry
+  if @history.redo(edit entry.picture) { save(entry) }
+}
+
+// Otherwise Undo, or the end of a stroke, would save an old picture over a different one.
+fn forget_history() {
+  @stroke = none
+  @history.clear()
 }

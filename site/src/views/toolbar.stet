@@ -32,6 +32,14 @@ pub view Toolbar() {
         </MenuItem>
       }
     </Menu>
+    <input
+      class="name"
+      aria-label="Picture's name"
+      placeholder="Untitled"
+      maxlength="60"
+      value={studio.open_entry.name}
+      on.input={studio.rename(value)}
+    />
     <div class="size">
       <SideField
         label="Width"
