@@ -31,6 +31,7 @@ h1, h2 { font-family: var(--font-heading) }
   gap: 0.75rem;
   margin-bottom: 1rem;
 
+  hgroup { margin-inline-end: auto }
   h1 { margin: 0; font-size: 1.6rem; line-height: 1.1 }
   p { margin: 0; font-size: 0.85rem }
 }

@@ -1,7 +1,9 @@
+import widgets/dialog
 import widgets/tooltips
 
 import ./state/commands
 import ./state/studio
+import ./views/library { LibraryButtons }
 import ./views/paint { PaintScreen }
 
 view Page() {
@@ -12,6 +14,7 @@ view Page() {
         <h1>"Picture Logic"</h1>
         <p>"Paint a picture. Print a nonogram."</p>
       </hgroup>
+      <LibraryButtons/>
     </header>
     if studio.is_unreadable {
       <p class="alert warning" role="alert">
@@ -20,5 +23,6 @@ view Page() {
     }
     <main><PaintScreen/></main>
     <tooltips.Tooltips/>
+    <dialog.ConfirmDialog/>
   </div>
 }

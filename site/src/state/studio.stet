@@ -93,6 +93,21 @@ pub fn step_forward() {
   if @history.redo(edit entry.picture) { save(entry) }
 }
 
+pub fn start(name: Str, picture: Picture) {
+  forget_history()
+  @saved.change(it => it.add(name, picture))
+}
+
+pub fn open(id: Int) {
+  if id != @open_entry.id { forget_history() }
+  @saved.change(it => it.open(id))
+}
+
+pub fn delete(id: Int) {
+  if id == @open_entry.id { forget_history() }
+  @saved.change(it => it.remove(id))
+}
+
 // Otherwise Undo, or the end of a stroke, would save an old picture over a different one.
 fn forget_history() {
   @stroke = none

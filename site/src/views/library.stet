@@ -1,0 +1,114 @@
+// The dialog that lists someone's own pictures, and the samples to start from.
+import icons { Icon }
+import widgets/dialog { Dialog }
+
+import ../rules/drawing { cell_size }
+import ../rules/picture { Picture }
+import ../rules/puzzle { Puzzle }
+import ../rules/samples
+import ../rules/shelf { Entry, fresh_picture }
+import ../state/studio
+import ./board { Ink }
+import ./verdict { Grade }
+
+pub view LibraryButtons(on.choose) {
+  var is_open = false
+
+  <div class="row">
+    <button on.click={@is_open = true}><Icon name={icons.layout_grid}/>"Pictures"</button>
+    <button
+      on.click={
+        studio.start("", fresh_picture)
+        on.choose()
+      }
+    >
+      <Icon name={icons.plus}/>"New"
+    </button>
+  </div>
+  if @is_open {
+    <Library
+      on.choose={
+        @is_open = false
+        on.choose()
+      }
+      on.close={@is_open = false}
+    />
+  }
+}
+
+view Library(on.choose, on.close) {
+  <Dialog class="library" aria-label="Your pictures" on.close={on.close()}>
+    <div class="row">
+      <h2>"Your pictures"</h2>
+      <button class="icon ghost end" aria-label="Close" on.click={on.close()}>
+        <Icon name={icons.x}/>
+      </button>
+    </div>
+    <ul class="tiles own" tabindex="-1">
+      for entry in studio.entries {
+        <li class.current={entry.id == studio.open_entry.id}>
+          <Tile
+            name={entry.title()}
+            picture={entry.picture}
+            aria-label="Open {entry.title()}"
+            on.click={
+              studio.open(entry.id)
+              on.choose()
+            }
+          />
+          <button
+            class="icon ghost small delete"
+            aria-label="Delete {entry.title()}"
+            on.click={await ask_to_delete(entry)}
+          >
+            <Icon name={icons.trash_2}/>
+          </button>
+        </li>
+      }
+    </ul>
+    <h2>"Start from a sample"</h2>
+    <ul class="tiles samples">
+      for (name, picture) in samples.all key name {
+        <li>
+          <Tile
+            name={name}
+            picture={picture}
+            aria-label="Start from {name}"
+            on.click={
+              studio.start(name, picture)
+              on.choose()
+            }
+          />
+        </li>
+      }
+    </ul>
+    <small class="muted">"Pictures are saved as you paint, in this browser only."</small>
+  </Dialog>
+}
+
+fn ask_to_delete(entry: Entry) {
+  is_sure = await dialog.confirm(
+    "Delete “{entry.title()}”?",
+    detail: "This can't be undone.",
+    accept: "Delete",
+    is_destructive: true,
+  )
+  if is_sure { studio.delete(entry.id) }
+}
+
+view Tile(name: Str, picture: Picture, ...button) {
+  <button class="plain tile" ...>
+    <svg viewBox="0 0 {picture.width * cell_size} {picture.height * cell_size}" aria-hidden="true">
+      <Ink cells={picture.cells_with(true)}/>
+    </svg>
+    <strong class="name">"{name} "</strong>
+    <small class="muted">"{picture.width} × {picture.height} "</small>
+    <small>
+      match Puzzle(picture).verdict() {
+        :unpainted => "Blank"
+        :stuck(undecided) => <span class="warning">"{undecided} undecided"</span>
+        :ready(difficulty) => <Grade difficulty={difficulty}/>
+      }
+    </small>
+  </button>
+}
