@@ -31,12 +31,15 @@ h1, h2 { font-family: var(--font-heading) }
   gap: 0.75rem;
   margin-bottom: 1rem;
 
-  hgroup { margin-inline-end: auto }
   h1 { margin: 0; font-size: 1.6rem; line-height: 1.1 }
   p { margin: 0; font-size: 0.85rem }
+  [role="tablist"] { margin-inline: auto }
+  [role="tab"] { font-size: 1rem }
 }
 
 .app > .alert { margin-bottom: 1rem }
+
+[role="tabpanel"] { margin: 0; padding: 0 }
 
 .screen {
   display: grid;
@@ -97,5 +100,10 @@ aside > section {
 
 @media (max-width: 56rem) {
   .app { padding: 0.75rem 0.6rem }
+  .masthead { gap: 0.4rem; margin-bottom: 0.6rem }
+  .masthead h1 { font-size: 1.2rem }
+  .masthead img { width: 1.75rem; height: 1.75rem }
+  .masthead hgroup { flex: 1 }
+  .masthead [role="tablist"] { order: 1; justify-content: space-around; width: 100% }
   .screen { grid-template-columns: minmax(0, 1fr); gap: 0.75rem }
 }

@@ -1,28 +1,57 @@
 import widgets/dialog
+import widgets/tabs
 import widgets/tooltips
 
 import ./state/commands
 import ./state/studio
 import ./views/library { LibraryButtons }
 import ./views/paint { PaintScreen }
+import ./views/watch { WatchScreen }
+
+table Screen | label: Str {
+  paint      | "Paint"
+  watch      | "Watch it solve"
+}
+
+var screen = Screen.paint
 
 view Page() {
-  <div class="app" on.keydown={commands.press_key(event)}>
-    <header class="masthead">
-      <img src="/icon.svg" alt="" width="36" height="36"/>
-      <hgroup>
-        <h1>"Picture Logic"</h1>
-        <p>"Paint a picture. Print a nonogram."</p>
-      </hgroup>
-      <LibraryButtons/>
-    </header>
+  <div class="app" on.keydown={if @screen == :paint { commands.press_key(event) }}>
+    <Masthead/>
     if studio.is_unreadable {
       <p class="alert warning" role="alert">
         "The pictures saved in this browser couldn't be read, so this is a fresh start."
       </p>
     }
-    <main><PaintScreen/></main>
+    <main>
+      <tabs.Panel id="screens">
+        match @screen {
+          :paint => <PaintScreen/>
+          :watch => <WatchScreen key={studio.current.picture} puzzle={studio.current}/>
+        }
+      </tabs.Panel>
+    </main>
     <tooltips.Tooltips/>
     <dialog.ConfirmDialog/>
   </div>
+}
+
+view Masthead() {
+  <header class="masthead">
+    <img src="/icon.svg" alt="" width="36" height="36"/>
+    <hgroup>
+      <h1>"Picture Logic"</h1>
+      <p class="wide-only">"Paint a picture. Print a nonogram."</p>
+    </hgroup>
+    <tabs.Tabs
+      id="screens"
+      aria-label="Screens"
+      items={Screen.all}
+      selected={@screen}
+      on.select={@screen = value}
+    >
+      view label(item) { {item.label} }
+    </tabs.Tabs>
+    <LibraryButtons on.choose={@screen = :paint}/>
+  </header>
 }

@@ -1,7 +1,21 @@
 // Helpers for page tests, which draw on a board and read it back.
-import test_tabs { BrowserTab, css }
+import json
+import test_tabs { BrowserTab, css, open_tab }
 
 import ./rules/drawing { cell_size, middle }
+
+// Opens the page with this picture saved. Spaces separate its rows.
+pub fn open_with(picture: Str) -> BrowserTab {
+  rows = json.encode(picture.words().list().map(row => Text(row)))
+  tab = open_tab("/")
+  tab.store(
+    :unsent,
+    "shelf",
+    `{"next_id":1,"entries":[{"id":0,"name":"Test card","rows":` + rows + "}]}",
+  )
+  tab.reload()
+  tab
+}
 
 // The cells that a path covers, as "x,y" in the order that they're drawn.
 pub fn cells_in(tab: BrowserTab, selector: Str) -> Text {

@@ -24,6 +24,7 @@
 .band { fill: #f3eee1 }
 .bare { fill: var(--paper) }
 .ink { fill: var(--ink) }
+.dots { fill: none; stroke: #8a909c; stroke-width: 3.5; stroke-linecap: round }
 .fine-lines { fill: none; stroke: #9aa0ab; stroke-width: 0.4 }
 .heavy-lines { fill: none; stroke: #667084; stroke-width: 1 }
 .would-settle { fill: #2fc47e; opacity: 0.45 }

@@ -80,6 +80,9 @@ pub fn middle(index: Int) -> Int { index * cell_size + cell_size / 2 }
 
 pub fn squares(cells: [Cell]) -> Text { at_each(cells, "h{cell_size}v{cell_size}h-{cell_size}z") }
 
+// Lines of no length, which round caps turn into dots.
+pub fn dots(cells: [Cell]) -> Text { at_each(cells, "m{middle(0)} {middle(0)}h0") }
+
 fn at_each(cells: [Cell], shape: Str) -> Text {
   cells.map(cell => "M{cell.x * cell_size} {cell.y * cell_size} {shape}").join("")
 }

@@ -1,9 +1,11 @@
 // The parts that every board is drawn from.
 import ../rules/drawing {
-  Frame, Label, cell_size, column_band, column_labels, grid_lines, row_band, row_labels, squares,
+  Frame, Label, cell_size, column_band, column_labels, dots, grid_lines, row_band, row_labels,
+  squares,
 }
 import ../rules/grid { Cell }
 import ../rules/picture { Clues }
+import ../rules/solver { Marks }
 
 pub view Board(frame: Frame, children: view(), ...svg) {
   <svg
@@ -44,6 +46,12 @@ pub view GridLines(clues: Clues) {
 }
 
 pub view Ink(cells: [Cell]) { <path class="ink" d={squares(cells)}/> }
+
+// A dot marks a cell that's known to be blank.
+pub view MarkedCells(marks: Marks) {
+  <Ink cells={marks.cells_with(:filled)}/>
+  <path class="dots" d={dots(marks.cells_with(:blank))}/>
+}
 
 // Hatching shows over both ink and paper, and doesn't depend on seeing its color.
 pub view Shading(cells: [Cell]) {
