@@ -1,5 +1,6 @@
 @import "stet/look";
 @import "./styles/board.css";
+@import "./styles/sheets.css";
 
 @palette { color: #2b4a86; gray: warm }
 
@@ -106,4 +107,10 @@ aside > section {
   .masthead hgroup { flex: 1 }
   .masthead [role="tablist"] { order: 1; justify-content: space-around; width: 100% }
   .screen { grid-template-columns: minmax(0, 1fr); gap: 0.75rem }
+}
+
+@media print {
+  html, body { background: none }
+  .app { padding: 0 }
+  .app > :not(.printout) { display: none }
 }

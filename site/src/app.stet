@@ -6,11 +6,14 @@ import ./state/commands
 import ./state/studio
 import ./views/library { LibraryButtons }
 import ./views/paint { PaintScreen }
+import ./views/print { PrintScreen }
+import ./views/sheets { Sheets }
 import ./views/watch { WatchScreen }
 
 table Screen | label: Str {
   paint      | "Paint"
   watch      | "Watch it solve"
+  print      | "Print"
 }
 
 var screen = Screen.paint
@@ -28,9 +31,12 @@ view Page() {
         match @screen {
           :paint => <PaintScreen/>
           :watch => <WatchScreen key={studio.current.picture} puzzle={studio.current}/>
+          :print => <PrintScreen/>
         }
       </tabs.Panel>
     </main>
+    // It's always here, so that the browser's own Print works on every screen.
+    <div class="printout"><Sheets/></div>
     <tooltips.Tooltips/>
     <dialog.ConfirmDialog/>
   </div>

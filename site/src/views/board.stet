@@ -4,7 +4,7 @@ import ../rules/drawing {
   squares,
 }
 import ../rules/grid { Cell }
-import ../rules/picture { Clues }
+import ../rules/picture { Clues, Picture }
 import ../rules/solver { Marks }
 
 pub view Board(frame: Frame, children: view(), ...svg) {
@@ -66,4 +66,11 @@ pub view Shading(cells: [Cell]) {
     <rect class="hatch-line" width="1.4" height="5"/>
   </pattern>
   <path class="shading" d={squares(cells)} fill="url(#hatching)"/>
+}
+
+// Just the picture, with no grid or clues.
+pub view Thumbnail(picture: Picture, ...svg) {
+  <svg viewBox="0 0 {picture.width * cell_size} {picture.height * cell_size}" ...>
+    <Ink cells={picture.cells_with(true)}/>
+  </svg>
 }

@@ -26,7 +26,7 @@ li { position: relative; margin: 0 }
 
 .tile:hover, .current .tile { border-color: var(--blue); box-shadow: 0 0 0 1px var(--blue) }
 
-.tile svg {
+.thumbnail {
   width: 100%;
   height: 6rem;
   margin-bottom: 0.3rem;

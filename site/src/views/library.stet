@@ -2,13 +2,12 @@
 import icons { Icon }
 import widgets/dialog { Dialog }
 
-import ../rules/drawing { cell_size }
 import ../rules/picture { Picture }
 import ../rules/puzzle { Puzzle }
 import ../rules/samples
 import ../rules/shelf { Entry, fresh_picture }
 import ../state/studio
-import ./board { Ink }
+import ./board { Thumbnail }
 import ./verdict { Grade }
 
 pub view LibraryButtons(on.choose) {
@@ -98,9 +97,7 @@ fn ask_to_delete(entry: Entry) {
 
 view Tile(name: Str, picture: Picture, ...button) {
   <button class="plain tile" ...>
-    <svg viewBox="0 0 {picture.width * cell_size} {picture.height * cell_size}" aria-hidden="true">
-      <Ink cells={picture.cells_with(true)}/>
-    </svg>
+    <Thumbnail picture={picture} class="thumbnail" aria-hidden="true"/>
     <strong class="name">"{name} "</strong>
     <small class="muted">"{picture.width} × {picture.height} "</small>
     <small>

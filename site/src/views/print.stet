@@ -1,0 +1,63 @@
+// The screen that shows the printout, and has the choices for it.
+import icons { Icon }
+
+import ../state/print_setup { AnswerPlace, Setup, choose }
+import ../state/studio
+import ./sheets { Sheets }
+import ./verdict { VerdictCard }
+
+pub view PrintScreen() {
+  <div class="screen">
+    <section class="preview" aria-label="Preview"><Sheets/></section>
+    <aside>
+      <VerdictCard puzzle={studio.current}/>
+      <SetupCard/>
+    </aside>
+  </div>
+}
+
+view SetupCard() {
+  live setup = print_setup.current
+  live is_ready = studio.current.verdict() is :ready(_)
+
+  <section>
+    <button class.primary={@is_ready} on.click={Window.print()}>
+      <Icon name={icons.printer}/>
+      if @is_ready { "Print puzzle and answer" } else { "Print a draft" }
+    </button>
+    <label>
+      "Headline"
+      <input
+        maxlength="60"
+        value={@setup.headline}
+        on.input={choose(Setup { ..@setup, headline: value })}
+      />
+    </label>
+    <label>
+      "Set by"
+      <input
+        maxlength="60"
+        placeholder="Your name"
+        value={@setup.setter}
+        on.input={choose(Setup { ..@setup, setter: value })}
+      />
+    </label>
+    <label>
+      "Put the answer"
+      <select
+        value={@setup.answer_place}
+        on.change={choose(Setup { ..@setup, answer_place: value })}
+      >
+        for place in AnswerPlace.all { <option value={place.name}>{place.label}</option> }
+      </select>
+    </label>
+    <label>
+      <input
+        type="checkbox"
+        checked={@setup.explains_rules}
+        on.change={choose(Setup { ..@setup, explains_rules: checked })}
+      />
+      "Explain how to solve it"
+    </label>
+  </section>
+}

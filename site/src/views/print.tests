@@ -1,0 +1,48 @@
+import test_tabs { css, open_tab }
+
+import ../helpers { cells_in, column_clues, open_with, row_clues }
+
+with test_tabs
+
+test "the puzzle's sheet has the clues and gives nothing away, and the answer's has the picture" {
+  tab = open_with("##.# .###")
+  tab.click("Print")
+  expect row_clues(tab, board: ".preview .puzzle-sheet") == "2 1 | 3"
+  expect column_clues(tab, board: ".preview .puzzle-sheet") == "1 | 2 | 1 | 2"
+  expect tab.count(css(".preview .puzzle-sheet .ink")) == 0
+  expect cells_in(tab, ".preview .answer-sheet .ink") == "0,0 1,0 3,0 1,1 2,1 3,1"
+  expect tab.texts(css(".preview h2")) == ["Picture Logic", "Answer: Test card"]
+  expect tab.texts(css(".preview .puzzle-sheet .byline")) == ["4 × 2 ★☆☆☆ Gentle"]
+  tab.click("Print puzzle and answer")
+}
+
+test "a puzzle that isn't ready is printed as a draft, with no grade" {
+  tab = open_tab("/")
+  tab.click("Print")
+  expect tab.is_visible("Print a draft")
+  expect tab.texts(css(".preview .puzzle-sheet .byline")) == ["15 × 15 Draft: 16 cells undecided"]
+}
+
+test "the choices change the sheet, and are remembered" {
+  tab = open_with("##.# .###")
+  tab.click("Print")
+  expect tab.count(css(".preview .rules")) == 1
+  tab.type("Headline", "Parish Puzzler")
+  tab.type("Set by", "Maud")
+  tab.type("Put the answer", "Upside down, under the puzzle")
+  tab.click("Explain how to solve it")
+  tab.reload()
+  tab.click("Print")
+  expect tab.texts(css(".preview h2")) == ["Parish Puzzler"]
+  expect tab.texts(css(".preview .byline")) == ["Set by Maud 4 × 2 ★☆☆☆ Gentle"]
+  expect tab.count(css(".preview .rules")) == 0
+  expect cells_in(tab, ".preview .small-answer .ink") == "0,0 1,0 3,0 1,1 2,1 3,1"
+}
+
+test "the browser's own Print gives just the sheets, from any screen" {
+  tab = open_with("##.# .###")
+  tab.click(each("Paint", "Print"))
+  tab.set_printing(true)
+  expect tab.texts(css("h1, h2")) == ["Picture Logic", "Answer: Test card"]
+  expect row_clues(tab, board: ".printout .puzzle-sheet") == "2 1 | 3"
+}
