@@ -1,6 +1,7 @@
 // The screen that shows the printout, and has the choices for it.
 import icons { Icon }
 
+import ../state/download { save_picture }
 import ../state/print_setup { AnswerPlace, Setup, choose }
 import ../state/studio
 import ./sheets { Sheets }
@@ -12,6 +13,7 @@ pub view PrintScreen() {
     <aside>
       <VerdictCard puzzle={studio.current}/>
       <SetupCard/>
+      <DownloadCard/>
     </aside>
   </div>
 }
@@ -59,5 +61,19 @@ view SetupCard() {
       />
       "Explain how to solve it"
     </label>
+  </section>
+}
+
+view DownloadCard() {
+  <section>
+    <h2>"For your own layout"</h2>
+    <div class="row">
+      <button on.click={await save_picture(studio.current, :puzzle)}>
+        <Icon name={icons.download}/>"Puzzle PNG"
+      </button>
+      <button on.click={await save_picture(studio.current, :answer)}>
+        <Icon name={icons.download}/>"Answer PNG"
+      </button>
+    </div>
   </section>
 }

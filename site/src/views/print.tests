@@ -1,4 +1,4 @@
-import test_tabs { css, open_tab }
+import test_tabs { becomes_true, css, open_tab }
 
 import ../helpers { cells_in, column_clues, open_with, row_clues }
 
@@ -45,4 +45,16 @@ test "the browser's own Print gives just the sheets, from any screen" {
   tab.set_printing(true)
   expect tab.texts(css("h1, h2")) == ["Picture Logic", "Answer: Test card"]
   expect row_clues(tab, board: ".printout .puzzle-sheet") == "2 1 | 3"
+}
+
+test "the puzzle and the answer download as two different pictures" {
+  tab = open_tab("/")
+  tab.click("Print")
+  tab.click("Puzzle PNG")
+  expect becomes_true(20s, () => tab.downloads().size == 1)
+  tab.click("Answer PNG")
+  expect becomes_true(20s, () => tab.downloads().size == 2)
+  [puzzle, answer] = tab.downloads() else panic("there are two")
+  expect puzzle.name == "nonogram-puzzle-draft.png" and answer.name == "nonogram-answer-draft.png"
+  expect puzzle.body[1..4] == "PNG".bytes and puzzle.body != answer.body
 }

@@ -1,0 +1,54 @@
+// Saves the puzzle or its answer as a PNG, to place in a newsletter's own layout.
+import browser
+
+import ../rules/drawing { Frame, Label, column_labels, grid_lines, row_labels, squares }
+import ../rules/picture { Clues }
+import ../rules/puzzle { Puzzle }
+
+// A cell is then 80 pixels wide, which is about 7 mm at 300 dots to the inch.
+const scale = 4
+
+pub type Figure = puzzle | answer
+
+pub fn save_picture(puzzle: Puzzle, figure: Figure) {
+  blob = await drawn(puzzle, figure).convert_to_blob(type: "image/png")
+  bytes = (await blob.array_buffer()).list()
+  suffix = if puzzle.verdict() is :ready(_) { "" } else { "-draft" }
+  Files.download(Files.from_bytes("nonogram-{figure.name}{suffix}.png", "image/png", bytes))
+}
+
+fn drawn(puzzle: Puzzle, figure: Figure) -> OffscreenCanvas {
+  frame = Frame.snug(puzzle.clues)
+  canvas = OffscreenCanvas(frame.width * scale, frame.height * scale)
+  pen = canvas.get_context("2d") else panic("a new canvas has a 2D context")
+  pen.fill_style = "white"
+  pen.fill_rect(0, 0, canvas.width, canvas.height)
+  pen.scale(scale, scale)
+  pen.translate(-frame.left, -frame.top)
+
+  pen.fill_style = "black"
+  if figure == :answer { pen.fill(Path2D(squares(puzzle.picture.cells_with(true)))) }
+  write_clues(pen, puzzle.clues)
+  rule(pen, grid_lines(puzzle.clues, 1), "#777", 0.5)
+  rule(pen, grid_lines(puzzle.clues, 5), "#333", 1.0)
+  canvas
+}
+
+fn write_clues(pen: OffscreenCanvasRenderingContext2D, clues: Clues) {
+  pen.font = "600 10px sans-serif"
+  pen.letter_spacing = "-0.6px"
+  pen.text_align = :center
+  pen.text_baseline = :middle
+  for y, clue in clues.rows { write(pen, row_labels(clue, y)) }
+  for x, clue in clues.columns { write(pen, column_labels(clue, x)) }
+}
+
+fn write(pen: OffscreenCanvasRenderingContext2D, labels: [Label]) {
+  for label in labels { pen.fill_text("{label.number}", label.x, label.y) }
+}
+
+fn rule(pen: OffscreenCanvasRenderingContext2D, path: Str, color: Str, width: F64) {
+  pen.stroke_style = color
+  pen.line_width = width
+  pen.stroke(Path2D(path))
+}
