@@ -2,24 +2,36 @@ import widgets/dialog
 import widgets/tabs
 import widgets/tooltips
 
+import ./state/attempt
 import ./state/commands
 import ./state/studio
 import ./views/library { LibraryButtons }
 import ./views/paint { PaintScreen }
 import ./views/print { PrintScreen }
 import ./views/sheets { Sheets }
+import ./views/try_it { TryScreen }
 import ./views/watch { WatchScreen }
 
 table Screen | label: Str {
   paint      | "Paint"
   watch      | "Watch it solve"
+  try_it     | "Try it"
   print      | "Print"
 }
 
 var screen = Screen.paint
 
+// The painting keys only work where the picture can be seen to change.
+fn press_key(event: KeyEvent) {
+  match @screen {
+    :paint => if commands.for_key(event) is some(command) { commands.run(command) }
+    :try_it => if commands.for_key(event) == :undo { attempt.step_back() }
+    :watch | :print => {}
+  }
+}
+
 view Page() {
-  <div class="app" on.keydown={if @screen == :paint { commands.press_key(event) }}>
+  <div class="app" on.keydown={press_key(event)}>
     <Masthead/>
     if studio.is_unreadable {
       <p class="alert warning" role="alert">
@@ -31,6 +43,7 @@ view Page() {
         match @screen {
           :paint => <PaintScreen/>
           :watch => <WatchScreen key={studio.current.picture} puzzle={studio.current}/>
+          :try_it => <TryScreen/>
           :print => <PrintScreen/>
         }
       </tabs.Panel>

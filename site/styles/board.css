@@ -18,6 +18,7 @@
   letter-spacing: -0.06em;
   text-anchor: middle;
 
+  &.met { opacity: 0.3 }
   text { dominant-baseline: central }
 }
 
@@ -27,9 +28,13 @@
 .dots { fill: none; stroke: #8a909c; stroke-width: 3.5; stroke-linecap: round }
 .fine-lines { fill: none; stroke: #9aa0ab; stroke-width: 0.4 }
 .heavy-lines { fill: none; stroke: #667084; stroke-width: 1 }
+.solved .ink { animation: reveal 1.6s }
+.solved .fine-lines { opacity: 0; transition: opacity 1s }
 .would-settle { fill: #2fc47e; opacity: 0.45 }
 .hatch-wash { fill: var(--orange); opacity: 0.2 }
 .hatch-line { fill: var(--orange) }
+
+@keyframes reveal { 30% { fill: var(--green) } }
 
 .surface {
   cursor: crosshair;

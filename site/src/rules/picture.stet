@@ -59,3 +59,17 @@ pub fn Clues.of(picture: Picture) -> Clues {
     columns: picture.transposed().rows.map(column => clue_of(column)),
   }
 }
+
+// The number of rows and columns that have the same clue in both.
+pub fn Clues.count_shared(self, other: Clues) -> Int {
+  count_alike(@rows, other.rows) + count_alike(@columns, other.columns)
+}
+
+fn count_alike(clues: [Clue], others: [Clue]) -> Int {
+  var count = 0
+  for at, clue in clues {
+    if others.get(at) == clue { count += 1 }
+  }
+
+  count
+}

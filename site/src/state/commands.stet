@@ -23,9 +23,7 @@ const bindings = Command.all.map(id => shortcuts.Command { id, label: id.label, 
 
 var listener = shortcuts.Listener()
 
-pub fn press_key(event: KeyEvent) {
-  if @listener.press(event, bindings) is some(command) { run(command) }
-}
+pub fn for_key(event: KeyEvent) -> Command? { @listener.press(event, bindings) }
 
 pub fn run(command: Command) {
   match command {

@@ -25,12 +25,17 @@ pub view Bands(frame: Frame, clues: Clues) {
   <rect class="bare" width={clues.columns.size * cell_size} height={clues.rows.size * cell_size}/>
 }
 
-pub view ClueNumbers(clues: Clues) {
+// A clue fades if `met` has the same one.
+pub view ClueNumbers(clues: Clues, met: Clues? = none) {
   for y, clue in clues.rows key y {
-    <g class="clue row-clue"><Numbers labels={row_labels(clue, y)}/></g>
+    <g class="clue row-clue" class.met={met?.rows.get(y) == clue}>
+      <Numbers labels={row_labels(clue, y)}/>
+    </g>
   }
   for x, clue in clues.columns key x {
-    <g class="clue column-clue"><Numbers labels={column_labels(clue, x)}/></g>
+    <g class="clue column-clue" class.met={met?.columns.get(x) == clue}>
+      <Numbers labels={column_labels(clue, x)}/>
+    </g>
   }
 }
 
