@@ -6,7 +6,7 @@
 
 :root {
   --font-heading: "Iowan Old Style", "Palatino Linotype", Palatino, Georgia, "Liberation Serif", serif;
-  --table: light-dark(#f3eee3, #1b1c21);
+  --table: light-dark(#f3eee3, #0f0d0b);
 
   /* A board is ink on paper in both themes, so that the picture is never a negative. */
   --paper: #fffdf8;
@@ -35,6 +35,7 @@ h1, h2 { font-family: var(--font-heading) }
   h1 { margin: 0; font-size: 1.6rem; line-height: 1.1 }
   p { margin: 0; font-size: 0.85rem }
   [role="tablist"] { margin-inline: auto }
+  .row > button:not(.ghost) { border: 1px solid var(--border); background: var(--card) }
   [role="tab"] { font-size: 1rem }
 }
 
@@ -110,7 +111,7 @@ aside > section {
 }
 
 @media print {
-  html, body { background: none }
+  html, body { background: white }
   .app { padding: 0 }
   .app > :not(.printout) { display: none }
 }

@@ -6,16 +6,19 @@
 
 /* Only the width is set, so that the drawing fills its box and the pointer finds the right cell. */
 .board {
+  /* It fits the window, unless that would make its cells too small to hit, or huge. */
+  --height: clamp(var(--units) * 0.9px, 100svh - 13.5rem, var(--units) * 2.8px);
+
   display: block;
-  width: min(100%, max(22rem, 100svh - 14rem) * var(--shape));
+  width: min(100%, var(--height) * var(--shape));
   margin-inline: auto;
   user-select: none;
 }
 
 .clue {
   fill: var(--ink);
-  font: 600 10px var(--font-sans);
-  letter-spacing: -0.06em;
+  font: 600 11.5px var(--font-sans);
+  letter-spacing: -0.04em;
   text-anchor: middle;
 
   &.met { opacity: 0.3 }

@@ -6,8 +6,8 @@ import ./picture { Clues }
 
 pub const cell_size = 20
 
-// The room for one number of a clue, and the margin round the whole board.
-const number_size = 13
+// The room for one number of a column's clue, and the margin round the whole board.
+const number_height = 13
 const margin = 3
 
 // No screen is this many cells across.
@@ -18,16 +18,20 @@ pub data Frame { left: Int, top: Int, width: Int, height: Int }
 // Has room for the longest clues that any picture of this size could have, so that the grid never
 // moves under the pointer.
 pub fn Frame.roomy(clues: Clues) -> Frame {
-  Frame.with_room(clues, clues.columns.size.ceil_div(2), clues.rows.size.ceil_div(2))
+  beside = clues.columns.size.ceil_div(2) * number_width(1)
+  above = clues.rows.size.ceil_div(2) * number_height
+  Frame.with_room(clues, beside, above)
 }
 
 // Has just enough room for these clues.
 pub fn Frame.snug(clues: Clues) -> Frame {
-  Frame.with_room(clues, most_numbers(clues.rows), most_numbers(clues.columns))
+  beside = clues.rows.map(row_clue_width).max() else 0
+  above = clues.columns.map(column_clue_height).max() else 0
+  Frame.with_room(clues, beside, above)
 }
 
 fn Frame.with_room(clues: Clues, beside: Int, above: Int) -> Frame {
-  (left, top) = (-beside * number_size - 2 * margin, -above * number_size - 2 * margin)
+  (left, top) = (-beside - 2 * margin, -above - 2 * margin)
   width = clues.columns.size * cell_size + margin - left
   height = clues.rows.size * cell_size + margin - top
   Frame { left, top, width, height }
@@ -54,7 +58,13 @@ pub fn column_band(frame: Frame, x: Int) -> Text {
   "M{x * cell_size} {frame.top} h{cell_size}v{frame.height - margin}h-{cell_size}z"
 }
 
-fn most_numbers(clues: [Clue]) -> Int { clues.map(clue => written(clue).size).max() else 1 }
+fn number_width(number: Int) -> Int {
+  if number < 10 { 12 } else { 18 }
+}
+
+fn row_clue_width(clue: Clue) -> Int { written(clue).sum(number => number_width(number)) }
+
+fn column_clue_height(clue: Clue) -> Int { written(clue).size * number_height }
 
 // An empty line's clue is written as 0.
 fn written(clue: Clue) -> Clue {
@@ -65,15 +75,23 @@ fn written(clue: Clue) -> Clue {
 pub data Label { number: Int, x: Int, y: Int }
 
 pub fn row_labels(clue: Clue, y: Int) -> List<Label> {
-  numbers = written(clue)
-  List.filled_by(numbers.size, at => {
-    x = (at - numbers.size) * number_size + number_size / 2 - margin
-    Label { number: numbers[at], x, y: middle(y) }
-  })
+  var labels = List<Label>(), left = -row_clue_width(clue) - margin
+  for number in written(clue) {
+    labels.push(Label { number, x: left + number_width(number) / 2, y: middle(y) })
+    left += number_width(number)
+  }
+
+  labels
 }
 
 pub fn column_labels(clue: Clue, x: Int) -> List<Label> {
-  row_labels(clue, x).map(label => Label { ..label, x: label.y, y: label.x })
+  var labels = List<Label>(), top = -column_clue_height(clue) - margin
+  for number in written(clue) {
+    labels.push(Label { number, x: middle(x), y: top + number_height / 2 })
+    top += number_height
+  }
+
+  labels
 }
 
 pub fn middle(index: Int) -> Int { index * cell_size + cell_size / 2 }

@@ -35,8 +35,8 @@ fn drawn(puzzle: Puzzle, figure: Figure) -> OffscreenCanvas {
 }
 
 fn write_clues(pen: OffscreenCanvasRenderingContext2D, clues: Clues) {
-  pen.font = "600 10px sans-serif"
-  pen.letter_spacing = "-0.6px"
+  pen.font = "600 11.5px sans-serif"
+  pen.letter_spacing = "-0.45px"
   pen.text_align = :center
   pen.text_baseline = :middle
   for y, clue in clues.rows { write(pen, row_labels(clue, y)) }

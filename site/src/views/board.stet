@@ -11,6 +11,7 @@ pub view Board(frame: Frame, children: view(), ...svg) {
   <svg
     class="board"
     viewBox="{frame.left} {frame.top} {frame.width} {frame.height}"
+    style.--units={frame.height}
     style.--shape={F64(frame.width) / F64(frame.height)}
     ...
   >

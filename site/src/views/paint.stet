@@ -1,5 +1,5 @@
 // The screen where the picture is painted.
-import ../rules/drawing { squares }
+import ../rules/drawing { Frame, squares }
 import ../state/adviser
 import ../state/studio
 import ./board { ClueNumbers, GridLines, Ink, Shading }
@@ -14,6 +14,7 @@ pub view PaintScreen() {
       <Toolbar/>
       <Surface
         label="Your picture"
+        frame={Frame.roomy(studio.current.clues)}
         clues={studio.current.clues}
         inked={studio.current.picture}
         on.press={studio.begin_stroke(value.cell, value.is_secondary)}

@@ -28,6 +28,6 @@ li { margin: 0 }
 }
 
 .pin { transition: opacity 0.15s }
-.pin.faded { opacity: 0.12 }
+.pin.faded { opacity: 0 }
 .pin circle { fill: var(--blue); stroke: white; stroke-width: 1 }
 .pin text { fill: white; font-size: 8.5px; font-weight: 700; text-anchor: middle; dominant-baseline: central }

@@ -20,6 +20,7 @@ table arrow_step(key: Str) -> (Int, Int)? {
 // A press is always on the grid, but a drag may leave it.
 pub view Surface(
   label: Str,
+  frame: Frame,
   clues: Clues,
   inked: Picture,
   on.press: Press,
@@ -33,11 +34,10 @@ pub view Surface(
   // Only the pointer that began a stroke can go on with it, so a resting palm draws nothing.
   var holder: Int? = none
 
-  live frame = Frame.roomy(clues)
   live shown_cursor = inked.nearest(@cursor)
 
   fn cell_under(event: PointerEvent) -> Cell {
-    @frame.cell_at(event.x / event.width, event.y / event.height)
+    frame.cell_at(event.x / event.width, event.y / event.height)
   }
 
   fn press_pointer(event: PointerEvent) {
@@ -79,7 +79,7 @@ pub view Surface(
 
   <div class="paper">
     <Board
-      frame={@frame}
+      frame={frame}
       class="surface"
       class.pointed-at={@is_pointed_at}
       role="application"
@@ -95,10 +95,10 @@ pub view Surface(
       on.keyup={if event.key == " " { release() }}
       on.blur={release()}
     >
-      <Bands frame={@frame} clues={clues}/>
+      <Bands frame={frame} clues={clues}/>
       <path
         class="crosshair"
-        d={row_band(@frame, @shown_cursor.y) + column_band(@frame, @shown_cursor.x)}
+        d={row_band(frame, @shown_cursor.y) + column_band(frame, @shown_cursor.x)}
       />
       children()
       <path class="cursor" d={squares([@shown_cursor])}/>

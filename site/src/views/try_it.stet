@@ -1,6 +1,7 @@
 // The screen where the setter solves her own puzzle, as a reader would.
 import icons { Icon }
 
+import ../rules/drawing { Frame }
 import ../rules/line { Mark }
 import ../state/attempt
 import ../state/studio
@@ -29,6 +30,7 @@ pub view TryScreen() {
       </div>
       <Surface
         label="Your attempt"
+        frame={Frame.snug(studio.current.clues)}
         clues={studio.current.clues}
         inked={attempt.filled}
         on.press={attempt.begin_stroke(value.cell, if value.is_secondary { :blank } else { @mark })}

@@ -1,6 +1,6 @@
 .play { min-width: 6.25rem }
 input[type="range"] { flex: 1; margin-inline: 0.75rem }
-.caption { color: var(--foreground); font-weight: 600 }
+.desk > .caption { color: var(--foreground); font-weight: 600 }
 
 .useful-line { fill: var(--blue); opacity: 0.11 }
 .fresh-ink { fill: var(--blue); animation: ink-in 0.45s }

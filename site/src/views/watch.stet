@@ -90,7 +90,7 @@ fn caption(latest: Step?, is_last: Bool) -> Text {
 }
 
 view StepBoard(puzzle: Puzzle, step: Step?, is_last: Bool) {
-  frame = Frame.roomy(puzzle.clues)
+  frame = Frame.snug(puzzle.clues)
 
   <div class="paper">
     <Board frame={frame} role="img" aria-label="What a reader knows so far">
