@@ -41,7 +41,7 @@ view Page() {
     <main>
       <tabs.Panel id="screens">
         match @screen {
-          :paint => <PaintScreen/>
+          :paint => <PaintScreen on.print={@screen = :print} on.try_it={@screen = :try_it}/>
           :watch => <WatchScreen key={studio.current.picture} puzzle={studio.current}/>
           :try_it => <TryScreen/>
           :print => <PrintScreen/>

@@ -52,6 +52,8 @@
 .cursor { fill: none; stroke: #4d8bff; stroke-width: 2 }
 .surface:not(.pointed-at, :focus-visible) :is(.crosshair, .cursor) { visibility: hidden }
 
+.thumbnail { width: 100%; height: 10rem; padding: 1rem; border-radius: 0.4rem; background: #f3eee1 }
+
 .swatch {
   flex: none;
   width: 0.95em;

@@ -26,14 +26,6 @@ li { position: relative; margin: 0 }
 
 .tile:hover, .current .tile { border-color: var(--blue); box-shadow: 0 0 0 1px var(--blue) }
 
-.thumbnail {
-  width: 100%;
-  height: 6rem;
-  margin-bottom: 0.3rem;
-  padding: 0.5rem;
-  border-radius: 0.35rem;
-  background: #f3eee1;
-}
-
+.tile .thumbnail { height: 6rem; margin-bottom: 0.3rem; padding: 0.5rem }
 .name { overflow: hidden; text-overflow: ellipsis; white-space: nowrap }
 .delete { position: absolute; inset: auto 0.3rem 0.3rem auto }

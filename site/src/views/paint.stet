@@ -1,14 +1,16 @@
 // The screen where the picture is painted.
+import icons { Icon }
+
 import ../rules/drawing { Frame, squares }
 import ../state/adviser
 import ../state/studio
-import ./board { ClueNumbers, GridLines, Ink, Shading }
+import ./board { ClueNumbers, GridLines, Ink, Shading, Thumbnail }
 import ./suggestions { Pins, SuggestionsCard }
 import ./surface { Surface }
 import ./toolbar { Toolbar }
 import ./verdict { VerdictCard }
 
-pub view PaintScreen() {
+pub view PaintScreen(on.print, on.try_it) {
   <div class="screen">
     <section class="desk">
       <Toolbar/>
@@ -38,7 +40,32 @@ pub view PaintScreen() {
     </section>
     <aside>
       <VerdictCard puzzle={studio.current}/>
-      if studio.current.undecided() > 0 { <SuggestionsCard/> }
+      match studio.current.verdict() {
+        :unpainted => <TipsCard/>
+        :stuck(_) => <SuggestionsCard/>
+        :ready(_) => <FinishCard on.print={on.print()} on.try_it={on.try_it()}/>
+      }
     </aside>
   </div>
+}
+
+view TipsCard() {
+  <section>
+    <h2>"What makes a good puzzle"</h2>
+    <p>
+      "Bold shapes with long runs give a reader somewhere to start. Lone dots and thin diagonals are the hardest to pin down."
+    </p>
+    <p>"For ideas, there are samples under Pictures."</p>
+  </section>
+}
+
+view FinishCard(on.print, on.try_it) {
+  <section>
+    <h2>"What readers will find"</h2>
+    <Thumbnail picture={studio.current.picture} class="thumbnail" aria-hidden="true"/>
+    <button class="primary" on.click={on.print()}>
+      <Icon name={icons.printer}/>"Set up the printout"
+    </button>
+    <button on.click={on.try_it()}>"Solve it yourself first"</button>
+  </section>
 }

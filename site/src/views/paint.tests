@@ -75,3 +75,14 @@ test "a second finger is ignored, and an interrupted stroke is kept" {
   drag(tab, [(14, 0)])
   expect row_clues(tab).starts_with("2 1 1 1 |")
 }
+
+test "a ready puzzle leads on to trying it and printing it" {
+  tab = open_tab("/")
+  expect not tab.is_visible("Set up the printout")
+  drag(tab, [(3, 0), (7, 0)])
+  tab.click("Solve it yourself first")
+  expect tab.is_visible("Start over")
+  tab.click("Paint")
+  tab.click("Set up the printout")
+  expect tab.is_visible("Print puzzle and answer")
+}
