@@ -1,6 +1,6 @@
 import test_tabs { BrowserTab, css, open_tab, wait }
 
-import ../helpers { cells_in, drag, row_clues, verdict }
+import ../helpers { cells_in, drag, open_with, row_clues, verdict }
 
 with test_tabs
 
@@ -58,4 +58,23 @@ test "a suggestion can be undone" {
   expect row_clues(tab).starts_with("1 1 | 2 1 |")
   tab.click("Undo")
   expect offers(tab) == before
+}
+
+test "a double click makes just one change" {
+  tab = open_tab("/")
+  wait(1s)
+  tab.double_click(first_offer)
+  expect verdict(tab) == "8 cells undecided"
+}
+
+test "a filled cell is offered for erasing" {
+  tab = open_with("#. .#")
+  expect offers(tab)[0] == "1 Erase row 1, column 1 Settles all"
+  tab.click("1 Erase row 1, column 1 Settles all")
+  expect row_clues(tab) == "0 | 1"
+}
+
+test "it says so when no single change helps" {
+  tab = open_with("#...#... .#...#.. ..#...#. ...#...# ".repeat(2))
+  expect offers(tab).is_empty() and tab.has_text(css(".suggestions"), "No single cell helps")
 }

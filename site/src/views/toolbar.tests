@@ -48,3 +48,12 @@ test "the bucket fills an area, and its reflection when the mirror is on" {
   drag(tab, [(4, 1)])
   expect column_clues(tab) == "2 | 2 | 0 | 0 | 0"
 }
+
+test "typing in the name or in the menu doesn't run a shortcut" {
+  tab = open_tab("/")
+  tab.press_in("Picture's name", "i")
+  tab.click("More tools")
+  tab.press("m")
+  tab.press("escape")
+  expect tab.is_disabled("Undo") and tab.attribute("Mirror", "aria-pressed") == "false"
+}
