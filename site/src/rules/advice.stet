@@ -20,10 +20,23 @@ pub type Advice { picture: Picture, suggestions: List<Suggestion> }
   claim every suggestion in @suggestions { suggestion.helps(@picture) }
 
 pub fn Advice.search(picture: Picture) -> Advice {
+  claim result.picture == picture
+
+  // No change that helps is left out, and those that help most come first.
+  claim every y in 0..picture.height { covers_row(result.suggestions, picture, y, picture.width) }
+  claim every at in 1..result.suggestions.size {
+    result.suggestions[at - 1].left <= result.suggestions[at].left
+  }
+
   before = undecided_in(picture)
   var suggestions = List<Suggestion>()
   for y in 0..picture.height {
+    invariant every done in 0..y { covers_row(suggestions, picture, done, picture.width) }
+
     for x in 0..picture.width {
+      invariant every done in 0..y { covers_row(suggestions, picture, done, picture.width) }
+      invariant covers_row(suggestions, picture, y, x)
+
       cell = Cell { x, y }
       left = undecided_in(flipped(picture, cell))
       if left < before { suggestions.push(Suggestion { cell, left }) }
@@ -34,11 +47,25 @@ pub fn Advice.search(picture: Picture) -> Advice {
   Advice { picture, suggestions }
 }
 
+// Among the first `count` cells of this row, each change that helps is suggested.
+spec fn covers_row(suggestions: [Suggestion], picture: Picture, y: Int, count: Int) -> Bool {
+  every cell: Cell {
+    if picture.has(cell)
+        and cell.y == y
+        and cell.x < count
+        and undecided_in(flipped(picture, cell)) < undecided_in(picture) {
+      any suggestion in suggestions { suggestion.cell == cell }
+    }
+  }
+}
+
 // The suggestions, best first. It's none if the picture has changed since the search.
 pub fn Advice.about(self, picture: Picture) -> List<Suggestion>? {
   claim if result is some(suggestions) {
     every suggestion in suggestions { suggestion.helps(picture) }
   }
+
+  claim (result is none) == (@picture != picture)
 
   if @picture == picture { copy @suggestions } else { none }
 }
