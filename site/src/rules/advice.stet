@@ -34,7 +34,6 @@ pub fn Advice.search(picture: Picture) -> Advice {
     invariant every done in 0..y { covers_row(suggestions, picture, done, picture.width) }
 
     for x in 0..picture.width {
-      invariant every done in 0..y { covers_row(suggestions, picture, done, picture.width) }
       invariant covers_row(suggestions, picture, y, x)
 
       cell = Cell { x, y }

@@ -19,8 +19,6 @@ pub fn Pattern.new(clue: [Size]) -> Pattern {
 
   var pattern = Pattern {}
   for at, run in clue {
-    invariant pattern.spells(spelled(clue[..at]))
-
     for done in 0..run {
       invariant pattern.spells(spelled(clue[..at]) + solid(done))
 

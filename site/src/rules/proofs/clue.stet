@@ -21,7 +21,6 @@ pub proof fn pieces_from_the_left(line: [Bool]) {
     before = line[..line.size - 1]
     pieces_from_the_left(before)
     one_more_cell(before, last)
-    prove before + [last] == line
   }
 }
 
@@ -37,17 +36,7 @@ proof fn one_more_cell(line: [Bool], cell: Bool) {
   longer = line + [cell]
   if line.find_where(is_filled => not is_filled) is some(blank) {
     one_more_cell(line[blank + 1..], cell)
-    first_piece(line, blank)
     first_piece(longer, blank)
-    prove longer[blank + 1..] == line[blank + 1..] + [cell]
-  } else {
-    only_piece(line)
-    if cell {
-      only_piece(longer)
-    } else {
-      first_piece(longer, line.size)
-      only_piece(longer[line.size + 1..])
-    }
   }
 }
 
@@ -55,11 +44,4 @@ proof fn first_piece(line: [Bool], blank: Int) {
   require 0 <= blank < line.size and not line[blank]
   require every i in 0..blank { line[i] }
   claim piece_sizes(line) == [blank] + piece_sizes(line[blank + 1..])
-
-  prove line.find_where(is_filled => not is_filled) == blank
-}
-
-proof fn only_piece(line: [Bool]) {
-  require every i in 0..line.size { line[i] }
-  claim piece_sizes(line) == [Int(line.size)]
 }

@@ -34,9 +34,6 @@ proof fn line_stays_possible(
   } by {
     walk_is_reachable(clue, marks, ahead, line, at + 1)
     walk_is_finishable(clue, marks, behind, line, at + 1)
-    prove clue.allows_step(line, at)
-    prove has(ahead[at + 1] & behind[at + 1], place_after(line, at + 1))
-    prove has(clue.only(ahead[at + 1] & behind[at + 1], line[at]), place_after(line, at + 1))
   }
 }
 
@@ -53,7 +50,6 @@ proof fn walk_is_reachable(
 
   if count > 0 {
     walk_is_reachable(clue, marks, ahead, line, count - 1)
-    prove clue.allows_step(line, count - 1)
     prove has(clue.after(ahead[count - 1]), place_after(line, count))
   }
 }
@@ -70,9 +66,5 @@ proof fn walk_is_finishable(
   decreases line.size - count
   claim has(behind[count], place_after(line, count))
 
-  if count < line.size {
-    walk_is_finishable(clue, marks, behind, line, count + 1)
-    prove clue.allows_step(line, count)
-    prove has(matching(clue, behind[count + 1], marks[count]), place_after(line, count + 1))
-  }
+  if count < line.size { walk_is_finishable(clue, marks, behind, line, count + 1) }
 }

@@ -65,14 +65,9 @@ pub proof fn line_walks_its_pattern(pattern: Pattern, line: [Bool]) {
   require pattern.fits(line)
   claim pattern.is_walked_by(line)
 
-  whole = squeezed(line + [false])
   squeezing_spells_the_clue(line)
-  prove (line + [false])[..line.size] == line
-  prove squeezed(line).is_prefix_of(whole)
   prove every at in 0..line.size { pattern.allows_step(line, at) } by {
     squeezing_keeps_a_prefix(line, at + 1)
-    prove line[..at + 1][..at] == line[..at]
-    prove whole[place_after(line, at + 1)] == line[at]
   }
 }
 
@@ -88,7 +83,6 @@ proof fn squeezing_spells_the_clue(line: [Bool]) {
 
   clue.pieces_from_the_left(line)
   squeezing_spells_the_pieces(line + [false])
-  prove (line + [false])[..line.size] == line
 }
 
 proof fn squeezing_spells_the_pieces(line: [Bool]) {

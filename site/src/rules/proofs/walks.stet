@@ -43,8 +43,6 @@ pub proof fn walk_goes_on(pattern: Pattern, cells: [Bool], from: Int, to: Int) {
   require pattern.is_tight() and pattern.leads_to(cells, from) and to < pattern.size
   require to == from + 1 or (to == from and not pattern.is_filled(to))
   claim pattern.leads_to(cells + [pattern.is_filled(to)], to)
-
-  prove (cells + [pattern.is_filled(to)])[..cells.size] == cells
 }
 
 pub proof fn walk_ends(pattern: Pattern, line: [Bool], place: Int) {
@@ -53,7 +51,6 @@ pub proof fn walk_ends(pattern: Pattern, line: [Bool], place: Int) {
   claim pattern.fits(line)
 
   squeezing_spells_the_clue(line)
-  walk_goes_on(pattern, line, place, pattern.size - 1)
 }
 
 // So `fits` means just what it should: having that very clue.
@@ -69,12 +66,5 @@ proof fn spelling_is_one_to_one(a: [Int], b: [Int]) {
   require (every run in a { run > 0 }) and every run in b { run > 0 }
   claim a == b
 
-  if a.size > 0 and b.size > 0 {
-    (rest_of_a, rest_of_b) = (spelled(a[..a.size - 1]), spelled(b[..b.size - 1]))
-    prove not spelled(a)[rest_of_a.size - 1] and not spelled(b)[rest_of_b.size - 1]
-    prove rest_of_a.size == rest_of_b.size
-    prove rest_of_a == spelled(a)[..rest_of_a.size]
-    prove rest_of_b == spelled(b)[..rest_of_b.size]
-    spelling_is_one_to_one(a[..a.size - 1], b[..b.size - 1])
-  }
+  if a.size > 0 and b.size > 0 { spelling_is_one_to_one(a[..a.size - 1], b[..b.size - 1]) }
 }

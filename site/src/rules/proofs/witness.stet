@@ -44,13 +44,15 @@ proof fn beginning_is_possible(
   claim agrees(marks[..count], beginning(clue, ahead, count, place))
 
   if count == 0 {
-    prove place == 0
+    // With no cells read, the only place is the first gap.
     pattern.walk_starts(clue)
   } else {
     prove has(clue.after(ahead[count - 1]), place)
       and allows(marks[count - 1], clue.is_filled(place))
     earlier = if has(ahead[count - 1], place - 1) { place - 1 } else { place }
     beginning_is_possible(clue, marks, ahead, count - 1, earlier)
+
+    // The shorter beginning is possible, and one more cell takes it to `place`.
     pattern.walk_goes_on(clue, beginning(clue, ahead, count - 1, earlier), earlier, place)
   }
 }
@@ -73,9 +75,9 @@ proof fn finished_is_possible(
   } else {
     choices = matching(clue, behind[cells.size + 1], marks[cells.size])
     later = if has(choices, place + 1) { place + 1 } else { place }
-    prove has(choices, later)
-    prove has(behind[cells.size + 1], later) and allows(marks[cells.size], clue.is_filled(later))
     finishable_is_in_pattern(clue, marks, behind, cells.size + 1, later)
+
+    // One more cell takes the walk to `later`, from which it can still finish.
     pattern.walk_goes_on(clue, cells, place, later)
     finished_is_possible(clue, marks, behind, cells + [clue.is_filled(later)], later)
   }
@@ -116,11 +118,14 @@ proof fn place_has_a_line(
 
   places = clue.only(ahead[at + 1] & behind[at + 1], is_filled)
   place = places.trailing_zeros()
-  prove has(places, place)
-  prove has(ahead[at + 1], place) and has(behind[at + 1], place)
+
+  // A walk can both reach this place and finish from it.
+  prove has(places, place) and has(ahead[at + 1], place) and has(behind[at + 1], place)
   cells = beginning(clue, ahead, at + 1, place)
   finishable_is_in_pattern(clue, marks, behind, at + 1, place)
   beginning_is_possible(clue, marks, ahead, at + 1, place)
   finished_is_possible(clue, marks, behind, cells, place)
+
+  // This is the line that `could_be` asks for.
   prove finished(clue, marks, behind, cells, place)[at] == is_filled
 }
