@@ -52,6 +52,10 @@ h1, h2 { font-family: var(--font-heading) }
   > aside { display: grid; gap: 1rem }
 }
 
+/* The cards change during a stroke. If the page's size followed them, the grid would jump. */
+.steady { align-content: start; min-height: 38rem }
+html { scrollbar-gutter: stable }
+
 .desk, aside > section {
   border: 1px solid var(--border);
   border-radius: 0.75rem;

@@ -38,7 +38,7 @@ pub view PaintScreen(on.print, on.try_it) {
         <span class="wide-only">" Or use the arrow keys and Space."</span>
       </footer>
     </section>
-    <aside>
+    <aside class="steady">
       <VerdictCard puzzle={studio.current}/>
       match studio.current.verdict() {
         :unpainted => <TipsCard/>

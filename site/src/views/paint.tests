@@ -1,4 +1,4 @@
-import test_tabs { css, open_tab }
+import test_tabs { css, open_tab, wait }
 
 import ../helpers { cells_in, column_clues, drag, point_at, row_clues, verdict }
 
@@ -85,4 +85,15 @@ test "a ready puzzle leads on to trying it and printing it" {
   tab.click("Paint")
   tab.click("Set up the printout")
   expect tab.is_visible("Print puzzle and answer")
+}
+
+test "the grid stays put during a stroke, though the cards below it change" {
+  tab = open_tab("/")
+  tab.resize(390, 800)
+  wait(1s)
+  tab.scroll_by(css("html"), 0, 200)
+  point_at(tab, 0, 14)
+  before = tab.bounding_box("Your picture")
+  tab.pointer_down()
+  expect tab.is_visible("Trying every cell…") and tab.bounding_box("Your picture") == before
 }
