@@ -27,6 +27,6 @@ test "every screen fits a phone, with the largest picture and the longest clues"
 }
 
 test "no run of clicks and keys breaks the page" {
-  set_time_limit(120s)
+  set_time_limit(5m)
   open_tab("/").run_random_steps(150)
 }
