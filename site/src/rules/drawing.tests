@@ -18,3 +18,8 @@ test "a clue's numbers lead in order up to its own line" {
   expect column_labels([12, 3], 1)
     == [Label { number: 12, x: 30, y: -23 }, Label { number: 3, x: 30, y: -10 }]
 }
+
+test "heavy lines come after every fifth cell" {
+  clues = Clues.of(speckled(12, 6, 0))
+  expect grid_lines(clues, 5) == "M0 0H240V120H0z" + "M100 0V120M200 0V120" + "M0 100H240"
+}

@@ -97,3 +97,13 @@ test "the grid stays put during a stroke, though the cards below it change" {
   tab.pointer_down()
   expect tab.is_visible("Trying every cell…") and tab.bounding_box("Your picture") == before
 }
+
+test "with Shift held, a stroke only erases" {
+  tab = open_tab("/")
+  tab.press_in("Your picture", "shift+space")
+  expect row_clues(tab).starts_with("1 1 |")
+  tab.press("space")
+  expect row_clues(tab).starts_with("1 1 1 |")
+  tab.press("shift+space")
+  expect row_clues(tab).starts_with("1 1 |")
+}

@@ -37,6 +37,7 @@ test "it can be paused, moved by hand and played again" {
   tab.type("Step", "1")
   wait(1m)
   expect said(tab) == "Round 1: the rows settle 3 cells. 6 to go."
+  expect cells_in(tab, ".useful-line") == "0,1"
 }
 
 test "a puzzle that can't be begun says so" {
