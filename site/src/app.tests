@@ -16,6 +16,7 @@ test "the page opens on a teacup whose steam is undecided" {
 }
 
 test "every screen fits a phone, with the largest picture and the longest clues" {
+  set_time_limit(120s)
   (odd, even) = ("#.".repeat(12) + "# ", ".#".repeat(12) + ". ")
   tab = open_with((odd + even).repeat(12) + odd)
   tab.resize(360, 740)

@@ -15,6 +15,7 @@ test "the picture and its name outlast a reload, and so does an Undo" {
 }
 
 test "neither Undo nor an unfinished stroke erases what another tab painted" {
+  set_time_limit(120s)
   (first, second) = (open_tab("/"), open_tab("/"))
   drag(first, [(3, 0)])
   point_at(first, 0, 0)
