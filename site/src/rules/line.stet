@@ -1,5 +1,6 @@
 // Reasoning about one row or column, from its clue and the cells that are already known.
-import ./pattern { Pattern, Places, has, place_after }
+import ./clue { Clue, runs }
+import ./pattern { Pattern, Places, has, place_after, spelled }
 
 part proofs/line
 part proofs/witness
@@ -17,17 +18,48 @@ pub spec fn agrees(marks: [Mark], line: [Bool]) -> Bool {
   marks.size == line.size and every at in 0..line.size { allows(marks[at], line[at]) }
 }
 
-// This line is one way to finish the marks so that they fit the clue.
-pub spec fn is_possible(clue: Pattern, marks: [Mark], line: [Bool]) -> Bool {
+// This line is one way to finish the marks so that its runs are those of the clue.
+pub spec fn finishes(clue: Clue, marks: [Mark], line: [Bool]) -> Bool {
+  clue == runs(line) and agrees(marks, line)
+}
+
+pub spec fn can_finish(clue: Clue, marks: [Mark]) -> Bool {
+  any line: List<Bool> { finishes(clue, marks, line) }
+}
+
+pub spec fn can_finish_with(clue: Clue, marks: [Mark], at: Int, is_filled: Bool) -> Bool {
+  any line: List<Bool> { finishes(clue, marks, line) and line.get(at) == is_filled }
+}
+
+// `after` is all that the clue and `before` tell a reader, and no more. It allows a cell a value
+// just when some way to finish the line gives it that value.
+pub spec fn is_deduced(clue: Clue, before: [Mark], after: [Mark]) -> Bool {
+  after.size == before.size and every at in 0..before.size {
+    allows(after[at], true) == can_finish_with(clue, before, at, true)
+      and allows(after[at], false) == can_finish_with(clue, before, at, false)
+  }
+}
+
+pub fn deduce(clue: Clue, marks: [Mark]) -> List<Mark> {
+  proved require can_finish(clue, marks)
+  claim is_deduced(clue, marks, result)
+
+  spelling = Pattern(clue)
+  proof pattern_stands_for_clue(spelling, clue, marks)
+  settle(spelling, marks)
+}
+
+// From here on, a clue is given as its pattern. This is `finishes` for a pattern.
+spec fn is_possible(clue: Pattern, marks: [Mark], line: [Bool]) -> Bool {
   clue.fits(line) and agrees(marks, line)
 }
 
-pub spec fn could_be(clue: Pattern, marks: [Mark], at: Int, is_filled: Bool) -> Bool {
+spec fn could_be(clue: Pattern, marks: [Mark], at: Int, is_filled: Bool) -> Bool {
   any line: List<Bool> { is_possible(clue, marks, line) and line.get(at) == is_filled }
 }
 
 // Decides each cell that's the same in every possible line.
-pub fn settle(clue: Pattern, marks: [Mark]) -> List<Mark> {
+fn settle(clue: Pattern, marks: [Mark]) -> List<Mark> {
   claim result.size == marks.size
   claim every at in 0..marks.size { marks[at] == :undecided or result[at] == marks[at] }
 

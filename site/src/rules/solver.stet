@@ -2,8 +2,7 @@
 // can't peek at the picture.
 import ./clue { Clue }
 import ./grid { Grid, Side }
-import ./line { Mark, agrees, allows, could_be, settle }
-import ./pattern { Pattern, spelled }
+import ./line { Mark, allows, can_finish_with, deduce, is_deduced }
 import ./picture { Clues, Picture, describes_rows }
 
 pub type Marks = Grid<Mark>
@@ -36,8 +35,8 @@ spec fn rows_are_exhausted(clues: [Clue], marks: Marks) -> Bool {
 
 spec fn is_exhausted(clue: Clue, marks: [Mark]) -> Bool {
   every at in 0..marks.size {
-    if Pattern(clue).is_tight() and marks[at] == :undecided {
-      could_be(Pattern(clue), marks, at, true) and could_be(Pattern(clue), marks, at, false)
+    if marks[at] == :undecided {
+      can_finish_with(clue, marks, at, true) and can_finish_with(clue, marks, at, false)
     }
   }
 }
@@ -52,6 +51,7 @@ pub fn nothing_known(width: Side, height: Side) -> Marks {
 }
 
 pub fn solve(clues: Clues) -> Solution {
+  proved require any answer: Picture { clues.describe(answer) }
   claim follows_from(clues, result.marks)
   claim is_final(clues, result.marks)
 
@@ -72,13 +72,14 @@ pub fn solve(clues: Clues) -> Solution {
 
 fn settle_rows(clues: [Clue], marks: Marks) -> Marks {
   require clues.size == marks.height
+  proved require any answer: Picture { describes_rows(clues, answer) and admits(marks, answer) }
   claim result.width == marks.width and result.height == marks.height
-  claim every y in 0..marks.height { result.rows[y] == settle(Pattern(clues[y]), marks.rows[y]) }
+  claim every y in 0..marks.height { is_deduced(clues[y], marks.rows[y], result.rows[y]) }
   claim every answer: Picture {
     if describes_rows(clues, answer) and admits(marks, answer) { admits(result, answer) }
   }
 
   claim if result == marks { rows_are_exhausted(clues, marks) }
 
-  marks.with_rows(List.filled_by(marks.height, y => settle(Pattern(clues[y]), marks.rows[y])))
+  marks.with_rows(List.filled_by(marks.height, y => deduce(clues[y], marks.rows[y])))
 }

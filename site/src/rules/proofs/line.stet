@@ -68,3 +68,25 @@ proof fn walk_is_finishable(
 
   if count < line.size { walk_is_finishable(clue, marks, behind, line, count + 1) }
 }
+
+// If any line has this clue, its pattern is tight, and is fitted by just the lines that have it.
+proof fn pattern_stands_for_clue(spelling: Pattern, clue: Clue, marks: [Mark]) {
+  require spelling.spells(spelled(clue)) and can_finish(clue, marks)
+  claim spelling.is_tight()
+  claim every line: List<Bool> {
+    is_possible(spelling, marks, line) == finishes(clue, marks, line)
+  }
+
+  prove every known: List<Bool> {
+    if finishes(clue, marks, known) {
+      spelling.is_tight() and every line: List<Bool> { spelling.fits(line) == (clue == runs(line)) }
+    }
+  } by {
+    pattern.pattern_of_a_line_is_tight(spelling, known)
+    prove every line: List<Bool> {
+      if spelling.fits(line) { clue == runs(line) }
+    } by {
+      pattern.one_pattern_means_one_clue(spelling, known, line)
+    }
+  }
+}
