@@ -43,6 +43,7 @@ pub spec fn is_deduced(clue: Clue, before: [Mark], after: [Mark]) -> Bool {
 pub fn deduce(clue: Clue, marks: [Mark]) -> List<Mark> {
   proved require can_finish(clue, marks)
   claim is_deduced(clue, marks, result)
+  claim every at in 0..marks.size { marks[at] == :undecided or result[at] == marks[at] }
 
   spelling = Pattern(clue)
   proof pattern_stands_for_clue(spelling, clue, marks)

@@ -2,7 +2,7 @@
 import ./grid { Cell }
 import ./line { Mark }
 import ./picture { Clues, Picture }
-import ./solver { Solution, admits, follows_from, is_final, solve }
+import ./solver { Solution, admits, follows_from, is_final, is_line_by_line, nothing_known, solve }
 
 pub type Puzzle {
   pub readonly picture: Picture,
@@ -14,6 +14,13 @@ pub type Puzzle {
   // Nothing was guessed, and no row or column can decide anything more.
   claim follows_from(@clues, @solution.marks)
   claim is_final(@clues, @solution.marks)
+  // The marks were reached from an empty grid, one line at a time, in just these rounds.
+  claim is_line_by_line(
+    @clues,
+    nothing_known(@picture.width, @picture.height),
+    @solution.rounds,
+    @solution.marks,
+  )
 
 pub table Difficulty | label: Str | stars: Int {
   gentle             | "Gentle"   | 1

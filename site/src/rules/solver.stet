@@ -5,6 +5,8 @@ import ./grid { Grid, Side }
 import ./line { Mark, allows, can_finish_with, deduce, is_deduced }
 import ./picture { Clues, Picture, describes_rows }
 
+part proofs/solver
+
 pub type Marks = Grid<Mark>
 
 // A round looks at every row, and then at every column.
@@ -46,7 +48,40 @@ pub spec fn is_final(clues: Clues, marks: Marks) -> Bool {
   rows_are_exhausted(clues.rows, marks) and rows_are_exhausted(clues.columns, marks.transposed())
 }
 
+// Each row of `after` comes from its own clue and its own row of `before`, and from nothing else.
+spec fn rows_are_deduced(clues: [Clue], before: Marks, after: Marks) -> Bool {
+  opaque
+
+  clues.size == before.height == after.height
+    and before.width == after.width
+    and every y in 0..clues.size { is_deduced(clues[y], before.rows[y], after.rows[y]) }
+}
+
+// The round reads each row and then each column, and decides something.
+spec fn Round.follows(self, clues: Clues, before: Marks) -> Bool {
+  rows_are_deduced(clues.rows, before, @after_rows)
+    and rows_are_deduced(clues.columns, @after_rows.transposed(), @after_columns.transposed())
+    and @after_columns != before
+}
+
+spec fn known_after(start: Marks, rounds: [Round]) -> Marks {
+  if rounds.last() is some(round) { round.after_columns } else { start }
+}
+
+// The rounds lead from `start` to `marks` one line at a time, each from where the last left off.
+pub spec fn is_line_by_line(clues: Clues, start: Marks, rounds: [Round], marks: Marks) -> Bool {
+  opaque
+
+  marks == known_after(start, rounds)
+    and every at in 0..rounds.size { rounds[at].follows(clues, known_after(start, rounds[..at])) }
+}
+
 pub fn nothing_known(width: Side, height: Side) -> Marks {
+  claim result.width == width and result.height == height
+  claim every row in result.rows {
+    every mark in row { mark == :undecided }
+  }
+
   Grid.filled_by(width, height, (_, _) => Mark.undecided)
 }
 
@@ -54,31 +89,35 @@ pub fn solve(clues: Clues) -> Solution {
   proved require any answer: Picture { clues.describe(answer) }
   claim follows_from(clues, result.marks)
   claim is_final(clues, result.marks)
+  spec start = nothing_known(clues.columns.size, clues.rows.size)
+  claim is_line_by_line(clues, start, result.rounds, result.marks)
 
   var marks = nothing_known(clues.columns.size, clues.rows.size)
   var rounds = List<Round>()
   loop {
     invariant follows_from(clues, marks)
+    invariant is_line_by_line(clues, start, rounds, marks)
 
     after_rows = settle_rows(clues.rows, marks)
     columns = after_rows.transposed()
     settled_columns = settle_rows(clues.columns, columns)
     if after_rows == marks and settled_columns == columns { return Solution { rounds, marks } }
 
-    marks = settled_columns.transposed()
-    rounds.push(Round { after_rows, after_columns: marks })
+    proof round_keeps_answers(clues, marks, after_rows, settled_columns)
+    proof round_decides_something(marks, after_rows, settled_columns)
+    round = Round { after_rows, after_columns: settled_columns.transposed() }
+    proof one_more_round(clues, start, rounds, marks, round)
+    marks = round.after_columns
+    rounds.push(round)
   }
 }
 
 fn settle_rows(clues: [Clue], marks: Marks) -> Marks {
   require clues.size == marks.height
   proved require any answer: Picture { describes_rows(clues, answer) and admits(marks, answer) }
-  claim result.width == marks.width and result.height == marks.height
-  claim every y in 0..marks.height { is_deduced(clues[y], marks.rows[y], result.rows[y]) }
-  claim every answer: Picture {
-    if describes_rows(clues, answer) and admits(marks, answer) { admits(result, answer) }
-  }
-
+  claim rows_are_deduced(clues, marks, result)
+  claim keeps_decided(marks, result)
+  claim keeps_answers(clues, marks, result)
   claim if result == marks { rows_are_exhausted(clues, marks) }
 
   marks.with_rows(List.filled_by(marks.height, y => deduce(clues[y], marks.rows[y])))
