@@ -21,6 +21,8 @@ pub type Advice { picture: Picture, suggestions: List<Suggestion> }
 
 pub fn Advice.search(picture: Picture) -> Advice {
   claim result.picture == picture
+  claim terminates
+  claim never panics
 
   // No change that helps is left out, and those that help most come first.
   claim every y in 0..picture.height { covers_row(result.suggestions, picture, y, picture.width) }
@@ -42,6 +44,7 @@ pub fn Advice.search(picture: Picture) -> Advice {
     }
   }
 
+  prove every suggestion in suggestions { picture.has(suggestion.cell) }
   suggestions.sort_by(suggestion => (suggestion.left, damage(picture, suggestion.cell)))
   Advice { picture, suggestions }
 }

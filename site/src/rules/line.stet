@@ -41,10 +41,12 @@ pub spec fn is_deduced(clue: Clue, before: [Mark], after: [Mark]) -> Bool {
 }
 
 pub fn deduce(clue: Clue, marks: [Mark]) -> List<Mark> {
-  proved require can_finish(clue, marks)
+  proved require can_finish(clue, marks) and marks.size + 2 <= pattern.most_places
   claim is_deduced(clue, marks, result)
   claim every at in 0..marks.size { marks[at] == :undecided or result[at] == marks[at] }
+  claim never panics
 
+  proof clue_has_room(clue, marks)
   spelling = Pattern(clue)
   proof pattern_stands_for_clue(spelling, clue, marks)
   settle(spelling, marks)

@@ -12,13 +12,18 @@ part proofs/walks
 // A set of places in a pattern, with a bit for each.
 pub type Places = u32
 
-pub type Pattern { filled: Places = 0, pub readonly size: Int = 1 } where 1 <= size <= 31
+pub const most_places = 31
+
+pub type Pattern { filled: Places = 0, pub readonly size: Int = 1 } where 1 <= size <= most_places
 
 pub fn Pattern.new(clue: [Size]) -> Pattern {
+  proved require spelled(clue).size <= most_places
   claim result.spells(spelled(clue))
+  claim never panics
 
   var pattern = Pattern {}
   for at, run in clue {
+    proof spelling_only_grows(clue, at + 1)
     for done in 0..run {
       invariant pattern.spells(spelled(clue[..at]) + solid(done))
 
@@ -32,6 +37,7 @@ pub fn Pattern.new(clue: [Size]) -> Pattern {
 }
 
 fn Pattern.add(edit self, is_filled: Bool) {
+  proved require @size < most_places
   claim @size == old @size + 1
   claim every place in 0..32 {
     has(@filled, place) == if place == old @size { is_filled } else { has(old @filled, place) }

@@ -12,6 +12,8 @@ pub fn blank(width: Side, height: Side) -> Picture {
 }
 
 pub fn flipped(picture: Picture, cell: Cell) -> Picture {
+  require picture.has(cell)
+
   // Just that one cell changes.
   claim result.width == picture.width and result.height == picture.height
   claim every y in 0..result.height {

@@ -41,6 +41,10 @@ pub type Verdict = unpainted | stuck(undecided: Int) | ready(Difficulty)
 pub fn Puzzle.new(picture: Picture) -> Puzzle {
   claim result.picture == picture
 
+  // No picture hangs the page or breaks the solver.
+  claim terminates
+  claim never panics
+
   clues = Clues.of(picture)
   solution = solve(clues)
   Puzzle { picture, clues, solution }

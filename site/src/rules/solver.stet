@@ -91,12 +91,14 @@ pub fn solve(clues: Clues) -> Solution {
   claim is_final(clues, result.marks)
   spec start = nothing_known(clues.columns.size, clues.rows.size)
   claim is_line_by_line(clues, start, result.rounds, result.marks)
+  claim terminates
 
   var marks = nothing_known(clues.columns.size, clues.rows.size)
   var rounds = List<Round>()
   loop {
     invariant follows_from(clues, marks)
     invariant is_line_by_line(clues, start, rounds, marks)
+    decreases marks.count(:undecided)
 
     after_rows = settle_rows(clues.rows, marks)
     columns = after_rows.transposed()

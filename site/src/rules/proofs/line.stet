@@ -90,3 +90,14 @@ proof fn pattern_stands_for_clue(spelling: Pattern, clue: Clue, marks: [Mark]) {
     }
   }
 }
+
+proof fn clue_has_room(clue: Clue, marks: [Mark]) {
+  require can_finish(clue, marks)
+  claim spelled(clue).size <= marks.size + 2
+
+  prove every line: List<Bool> {
+    if finishes(clue, marks, line) { spelled(clue).size <= marks.size + 2 }
+  } by {
+    pattern.spelling_is_short(line)
+  }
+}

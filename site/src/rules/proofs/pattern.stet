@@ -28,6 +28,7 @@ pub spec fn Pattern.fits(self, line: [Bool]) -> Bool { @spells(spelled(runs(line
 // The line, with a gap put in front, and each gap squeezed to one cell.
 spec fn squeezed(line: [Bool]) -> [Bool] {
   claim result.last() == (line.last() else false)
+  claim result.size <= line.size + 1
 
   cell = line.last() else return [false]
   before = squeezed(line[..line.size - 1])
@@ -90,4 +91,18 @@ proof fn squeezing_spells_the_pieces(line: [Bool]) {
     == spelled(clue.ended_pieces(line).filter(size => size > 0)) + solid(clue.open_piece(line))
 
   if line.size > 0 { squeezing_spells_the_pieces(line[..line.size - 1]) }
+}
+
+proof fn spelling_only_grows(clue: [Int], count: Int) {
+  require 0 <= count <= clue.size
+  claim spelled(clue[..count]).size <= spelled(clue).size
+
+  if count < clue.size { spelling_only_grows(clue[..clue.size - 1], count) }
+}
+
+// A pattern is at most its line with a gap added at each end.
+pub proof fn spelling_is_short(line: [Bool]) {
+  claim spelled(runs(line)).size <= line.size + 2
+
+  squeezing_spells_the_clue(line)
 }

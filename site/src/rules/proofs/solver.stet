@@ -2,11 +2,14 @@ part of solver
 
 // No cell that was decided has changed.
 spec fn keeps_decided(before: Marks, after: Marks) -> Bool {
-  before.width == after.width and before.height == after.height and every y in 0..before.height {
-    every x in 0..before.width {
-      before.rows[y][x] == :undecided or after.rows[y][x] == before.rows[y][x]
-    }
-  }
+  before.width == after.width
+    and before.height == after.height
+    and every y in 0..before.height { line_keeps_decided(before.rows[y], after.rows[y]) }
+}
+
+spec fn line_keeps_decided(before: [Mark], after: [Mark]) -> Bool {
+  before.size == after.size
+    and every at in 0..before.size { before[at] == :undecided or after[at] == before[at] }
 }
 
 // No picture with these rows' clues has been ruled out.
@@ -35,7 +38,33 @@ proof fn round_decides_something(before: Marks, after_rows: Marks, columns: Mark
   require keeps_decided(before, after_rows) and keeps_decided(after_rows.transposed(), columns)
   require after_rows != before or columns != after_rows.transposed()
   claim columns.transposed() != before
+  claim columns.transposed().count(:undecided) < before.count(:undecided)
   claim columns.transposed().transposed() == columns
+
+  after = columns.transposed()
+  prove keeps_decided(before, after) and after != before
+  fewer_undecided_in_rows(before.rows, after.rows)
+}
+
+spec fn undecided_in(marks: [Mark]) -> Int { marks.count(mark => mark == :undecided) }
+
+proof fn fewer_undecided_in_rows(before: [List<Mark>], after: [List<Mark>]) {
+  require before.size == after.size
+    and every y in 0..before.size { line_keeps_decided(before[y], after[y]) }
+  claim after == before
+    or after.sum(row => undecided_in(row)) < before.sum(row => undecided_in(row))
+
+  if before.size > 0 {
+    fewer_undecided_in_line(before[0], after[0])
+    fewer_undecided_in_rows(before[1..], after[1..])
+  }
+}
+
+proof fn fewer_undecided_in_line(before: [Mark], after: [Mark]) {
+  require line_keeps_decided(before, after)
+  claim after == before or undecided_in(after) < undecided_in(before)
+
+  if before.size > 0 { fewer_undecided_in_line(before[1..], after[1..]) }
 }
 
 proof fn one_more_round(clues: Clues, start: Marks, rounds: [Round], marks: Marks, round: Round) {
