@@ -39,7 +39,11 @@ pub fn Grid.filled_by<T: Owned + Copy + Equal>(
   Grid { width, height, rows }
 }
 
-pub fn Grid.has(self, cell: Cell) -> Bool { 0 <= cell.x < @width and 0 <= cell.y < @height }
+pub fn Grid.has(self, cell: Cell) -> Bool {
+  claim result == (@rows.get(cell.y)?.get(cell.x) is not none)
+
+  0 <= cell.x < @width and 0 <= cell.y < @height
+}
 
 pub fn Grid.nearest(self, cell: Cell) -> Cell {
   claim @has(result)
@@ -75,11 +79,23 @@ pub fn Grid.count<T: Equal>(self, value: T) -> Int {
   @rows.sum(row => row.count(other => other == value))
 }
 
+pub spec fn Grid.holds<T: Equal>(self, cell: Cell, value: T) -> Bool {
+  @has(cell) and @rows[cell.y][cell.x] == value
+}
+
 // The cells that have this value, in reading order.
 pub fn Grid.cells_with<T: Equal>(self, value: T) -> List<Cell> {
+  claim every cell: Cell { result.has(cell) == @holds(cell, value) }
+
   var cells = List<Cell>()
   for y, row in @rows {
+    invariant every cell: Cell { cells.has(cell) == (@holds(cell, value) and cell.y < y) }
+
     for x, other in row {
+      invariant every cell: Cell {
+        cells.has(cell) == (@holds(cell, value) and (cell.y, cell.x) < (y, x))
+      }
+
       if other == value { cells.push(Cell { x, y }) }
     }
   }

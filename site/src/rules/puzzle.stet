@@ -50,9 +50,18 @@ pub fn Puzzle.new(picture: Picture) -> Puzzle {
   Puzzle { picture, clues, solution }
 }
 
-pub fn Puzzle.undecided(self) -> Int { @solution.marks.count(:undecided) }
+pub fn Puzzle.undecided(self) -> Int {
+  claim result == @solution.marks.rows.flat_map(row => row).count(mark => mark == :undecided)
 
-pub fn Puzzle.undecided_cells(self) -> List<Cell> { @solution.marks.cells_with(:undecided) }
+  @solution.marks.count(:undecided)
+}
+
+// These are the cells that the page shades.
+pub fn Puzzle.undecided_cells(self) -> List<Cell> {
+  claim every cell: Cell { result.has(cell) == @solution.marks.holds(cell, :undecided) }
+
+  @solution.marks.cells_with(:undecided)
+}
 
 pub fn Puzzle.verdict(self) -> Verdict {
   // It's ready just when something is painted, and reasoning settles every cell.
@@ -63,6 +72,17 @@ pub fn Puzzle.verdict(self) -> Verdict {
   // A reader can't find some other picture that fits a ready puzzle's clues.
   claim every answer: Picture {
     if result is :ready(_) and @clues.describe(answer) { answer == @picture }
+  }
+
+  // The grade goes by the rounds of reasoning, in the bands that README.md gives.
+  spec rounds = @solution.rounds.size
+  claim match result {
+    :unpainted => every row in @picture.rows { not row.has(true) }
+    :stuck(undecided) => undecided == @undecided() and undecided > 0
+    :ready(:gentle) => 1 <= rounds <= 2
+    :ready(:moderate) => 3 <= rounds <= 4
+    :ready(:tricky) => 5 <= rounds <= 7
+    :ready(:fiendish) => rounds >= 8
   }
 
   if @picture.count(true) == 0 { return :unpainted }
