@@ -15,20 +15,21 @@ pub spec fn Suggestion.helps(self, picture: Picture) -> Bool {
     and @left < undecided_in(picture)
 }
 
+// No change that helps is left out, and those that help most come first.
+spec fn is_full_ranking(suggestions: [Suggestion], picture: Picture) -> Bool {
+  (every y in 0..picture.height { covers_row(suggestions, picture, y, picture.width) })
+    and every at in 1..suggestions.size { suggestions[at - 1].left <= suggestions[at].left }
+}
+
 // A search takes a while, so its answer remembers which picture it was about.
 pub type Advice { picture: Picture, suggestions: List<Suggestion> }
   claim every suggestion in @suggestions { suggestion.helps(@picture) }
+  claim is_full_ranking(@suggestions, @picture)
 
 pub fn Advice.search(picture: Picture) -> Advice {
   claim result.picture == picture
   claim terminates
   claim never panics
-
-  // No change that helps is left out, and those that help most come first.
-  claim every y in 0..picture.height { covers_row(result.suggestions, picture, y, picture.width) }
-  claim every at in 1..result.suggestions.size {
-    result.suggestions[at - 1].left <= result.suggestions[at].left
-  }
 
   before = undecided_in(picture)
   var suggestions = List<Suggestion>()
@@ -67,6 +68,7 @@ pub fn Advice.about(self, picture: Picture) -> List<Suggestion>? {
     every suggestion in suggestions { suggestion.helps(picture) }
   }
 
+  claim if result is some(suggestions) { is_full_ranking(suggestions, picture) }
   claim (result is none) == (@picture != picture)
 
   if @picture == picture { copy @suggestions } else { none }
