@@ -11,6 +11,9 @@ import ./picture { Picture }
 // The model takes twice as long for each extra cell in a line.
 pub type ShortSide = Int where 2 <= it <= 7
 
+// Real puzzles have sides like these. layouts.tests has a model for them.
+pub type RealSide = Int where 10 <= it <= 25
+
 pub data Outcome { rows: List<List<Mark>>, rounds: Int, undecided: Int }
 
 pub fn solve_by_trial(picture: Picture) -> Outcome {
@@ -36,4 +39,18 @@ pub fn speckled(width: Side, height: Side, seed: u32, percent: Int = 45) -> Pict
   var numbers = random.new(seed)
   cells = List.filled_by(width * height, _ => numbers.below(100) < percent)
   Grid.filled_by(width, height, (x, y) => cells[y * width + x])
+}
+
+// A few overlapping discs and some specks. Like a drawing, it has long runs and loose ends.
+pub fn blotchy(width: Side, height: Side, seed: u32) -> Picture {
+  var numbers = random.new(seed)
+  discs = List.filled_by(
+    5,
+    _ => (numbers.below(width), numbers.below(height), numbers.below(width * height / 8 + 1)),
+  )
+  specks = speckled(width, height, seed, percent: 4)
+  Grid.filled_by(width, height, (x, y) => {
+    specks.rows[y][x]
+      or discs.any(((left, top, reach)) => (x - left).pow(2) + (y - top).pow(2) <= reach)
+  })
 }

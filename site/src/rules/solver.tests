@@ -1,5 +1,7 @@
 import ./helpers { marks_of, picture_of }
-import ./model { ShortSide, solve_by_trial, speckled }
+import ./layouts { solve_by_layouts }
+import ./model { RealSide, ShortSide, blotchy, solve_by_trial, speckled }
+import ./samples
 
 fn solved(text: Str) -> Solution { solve(Clues.of(picture_of(text))) }
 
@@ -28,4 +30,35 @@ test "it agrees with the plain solver" (width: ShortSide, height: ShortSide, see
   expected = solve_by_trial(picture)
   expect solution.marks.rows == expected.rows
   expect solution.rounds.size == expected.rounds
+}
+
+fn expect_same_working(picture: Picture) -> Solution {
+  solution = solve(Clues.of(picture))
+  expected = solve_by_layouts(picture)
+  expect solution.marks.rows == expected.known
+  expect solution.rounds.map(it => (it.after_rows.rows, it.after_columns.rows)) == expected.rounds
+  solution
+}
+
+test "every round agrees with listing the layouts, at real sizes" (
+  width: RealSide,
+  height: RealSide,
+  seed: u32,
+) {
+  set_time_limit(2m)
+  _ = expect_same_working(blotchy(width, height, seed))
+  _ = expect_same_working(speckled(width, height, seed, percent: 55))
+}
+
+test "every round of every sample agrees with listing the layouts" {
+  for (_, picture) in samples.all { _ = expect_same_working(picture) }
+}
+
+test "so does every round of the largest puzzles, whether they're ready, slow or hopeless" {
+  set_time_limit(2m)
+  solutions =
+    List.filled_by(40, seed => expect_same_working(speckled(25, 25, u32(seed), percent: 50)))
+  expect solutions.any(solution => solution.marks.count(:undecided) == 0)
+  expect solutions.any(solution => solution.rounds.size > 15)
+  expect solutions.any(solution => solution.marks.count(:undecided) > 600)
 }

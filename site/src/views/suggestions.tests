@@ -1,6 +1,10 @@
 import test_tabs { BrowserTab, css, open_tab, wait }
 
 import ../helpers { cells_in, drag, open_with, row_clues, verdict }
+import ../rules/grid { Cell }
+import ../rules/layouts { solve_by_layouts }
+import ../rules/model { blotchy }
+import ../rules/picture { flipped, to_text }
 
 with test_tabs
 
@@ -77,4 +81,28 @@ test "a filled cell is offered for erasing" {
 test "it says so when no single change helps" {
   tab = open_with("#...#... .#...#.. ..#...#. ...#...# ".repeat(2))
   expect offers(tab).is_empty() and tab.has_text(css(".suggestions"), "No single cell helps")
+}
+
+// The rules' own tests run as native code, and this one runs the JavaScript that's shipped.
+test "the shading, the rounds and the offers for the largest picture agree with the model" {
+  set_time_limit(2m)
+  picture = blotchy(25, 25, 5)
+  working = solve_by_layouts(picture)
+  cells = List.filled_by(625, at => Cell { x: at % 25, y: at / 25 })
+  open = cells.filter(cell => working.known[cell.y][cell.x] == :undecided)
+  helpful = cells
+    .map(cell => (solve_by_layouts(flipped(picture, cell)).undecided(), cell))
+    .filter(((left, _)) => left < open.size)
+
+  tab = open_with(to_text(picture).join(" "))
+  expect cells_in(tab, ".shading") == open.map(cell => "{cell.x},{cell.y}").join(" ")
+  expect tab.is_visible("{625 - open.size} of 625 cells settled in {working.rounds.size} rounds")
+  shown = offers(tab)
+  expect shown.size == 5 and tab.is_visible("The best 5 of {helpful.size}.")
+  least = helpful.map(((left, _)) => left).sorted()
+  for at, offer in shown {
+    expect helpful.any(
+      ((left, cell)) => left == least[at] and offer.ends_with(" {cell.name()} Leaves {left}")
+    )
+  }
 }
