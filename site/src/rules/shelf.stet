@@ -3,6 +3,8 @@ import json { Json }
 
 import ./picture { Picture, blank, parse, to_text }
 
+part proofs/shelf
+
 pub const fresh_picture = blank(15, 15)
 
 pub data Entry { key id: Int, name: Text, picture: Picture }
@@ -25,6 +27,12 @@ pub Entry is StandIn {
 pub type Shelf { pub readonly entries: List<Entry>, next_id: Int }
   // There's always a picture to work on.
   claim @entries.size > 0
+  // No two pictures have the same id, and the next id isn't in use.
+  // allow(slow-guard): the pictures are painted by hand, so there are hundreds at most.
+  claim every later in 0..@entries.size {
+    every earlier in 0..later { @entries[earlier].id != @entries[later].id }
+  }
+  claim every entry in @entries { entry.id < @next_id }
 
 pub Shelf is Json
 
@@ -35,18 +43,34 @@ pub fn Shelf.new(name: Str, picture: Picture) -> Shelf {
 pub fn Shelf.add(edit self, name: Str, picture: Picture) {
   // Starting a picture never replaces another.
   claim @entries[1..] == old @entries
+  claim @entries[0] == Entry { id: old @next_id, name, picture }
 
   @entries.insert(0, Entry { id: @next_id, name, picture })
   @next_id += 1
 }
 
+spec fn others(entries: [Entry], id: Int) -> [Entry] { entries.filter(entry => entry.id != id) }
+
 pub fn Shelf.open(edit self, id: Int) {
+  // That picture comes to the front, and nothing else changes.
+  claim @entries == (old @entries).filter(entry => entry.id == id) + others(old @entries, id)
+  claim @next_id == old @next_id
+
   at = @entries.find_where(entry => entry.id == id) else return
+  proof only_one_has_its_id(@entries, at, id)
   entry = @entries.remove(at)
   @entries.insert(0, entry)
 }
 
 pub fn Shelf.update(edit self, changed: Entry) {
+  // Only the picture with that id changes, and one that's been deleted doesn't come back.
+  claim @entries.size == old @entries.size
+  claim every at, entry in old @entries {
+    @entries[at] == if entry.id == changed.id { changed } else { entry }
+  }
+
+  claim @next_id == old @next_id
+
   at = @entries.find_where(entry => entry.id == changed.id) else return
   @entries[at] = changed
 }
@@ -54,6 +78,18 @@ pub fn Shelf.update(edit self, changed: Entry) {
 pub fn Shelf.remove(edit self, id: Int) {
   // Deleting one picture loses no other.
   claim every entry in old @entries { entry.id == id or @entries.has(entry) }
+
+  // That one goes, and the rest keep their order. If it was the last, a blank one takes its place.
+  claim every entry in @entries { entry.id != id }
+  spec rest = others(old @entries, id)
+  claim if rest.is_empty() {
+    @entries == [Entry { id: old @next_id, name: "", picture: fresh_picture }]
+  } else {
+    @entries == rest
+  }
+
+  // Its id is never used again, since another tab may still be about to save under it.
+  claim @next_id >= old @next_id
 
   if @entries.size == 1 and @entries[0].id == id { @add("", fresh_picture) }
   at = @entries.find_where(entry => entry.id == id) else return

@@ -13,3 +13,16 @@ test "the picture that was opened last comes first, and the shelf is never empty
   shelf.remove(1)
   expect titles(shelf) == "Untitled"
 }
+
+fn is_readable(ids: [Int], next_id: Int) -> Bool {
+  entries = ids.map(id => `{"name":"","rows":["#.","##"],"id":` + "{id}}").join(",")
+  json.try_decode<Shelf>(`{"entries":[` + entries + `],"next_id":` + "{next_id}}") is not none
+}
+
+test is_readable {
+  [0], 1       => true
+  [4, 0, 2], 9 => true
+  [0], 0       => false
+  [0, 5], 1    => false
+  [1, 0, 1], 2 => false
+}

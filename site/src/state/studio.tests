@@ -30,14 +30,16 @@ test "neither Undo nor an unfinished stroke erases what another tab painted" {
 test "saved text that can't be read is reported, and the page still works" {
   tab = open_tab("/")
   expect not tab.is_visible(role(:alert))
-  tab.store(
-    :unsent,
-    "shelf",
-    each(
-      `{"entries":[],"next_id":1}`,
-      `{"entries":[{"id":0,"name":"","rows":["#","##"]}],"next_id":1}`,
-    ),
+  text = each(
+    `{"entries":[],"next_id":1}`,
+    `{"entries":[{"id":0,"name":"","rows":["#","##"]}],"next_id":1}`,
+    `{"entries":[{"id":0,"name":"","rows":["#.","##"]}],"next_id":0}`,
   )
+  tab.store(:unsent, "shelf", text)
   tab.reload()
   expect tab.has_text(role(:alert), "couldn't be read") and verdict(tab) == "16 cells undecided"
+
+  // The fresh start doesn't destroy it.
+  tab.click("New")
+  expect tab.stored(:unsent, "shelf.unread") == text
 }
