@@ -2,6 +2,8 @@
 import ./clue { Clue, clue_of, runs }
 import ./grid { Cell, Grid, Side }
 
+part proofs/picture
+
 // A cell is true if it's filled.
 pub type Picture = Grid<Bool>
 
@@ -39,6 +41,9 @@ pub fn parse(rows: [Text]) -> Picture? {
 }
 
 pub fn to_text(picture: Picture) -> List<Text> {
+  claim parse(result) == picture
+
+  prove every row in picture.rows { is_written(row, row_text(row)) } by { row_is_written(row) }
   picture.rows.map(row => row.map(is_filled => if is_filled { "#" } else { "." }).join(""))
 }
 

@@ -16,6 +16,8 @@ pub fn Entry.title(self) -> Str {
 pub data SavedEntry { id: Int, name: Text, rows: List<Text> }
 
 pub Entry is StandIn {
+  is_lossless = true
+
   fn stand_in(self) -> SavedEntry { SavedEntry { id: @id, name: @name, rows: to_text(@picture) } }
 
   fn from_stand_in(take saved: SavedEntry) -> Entry? {
@@ -35,6 +37,9 @@ pub type Shelf { pub readonly entries: List<Entry>, next_id: Int }
   claim every entry in @entries { entry.id < @next_id }
 
 pub Shelf is Json
+
+// Every picture is read back as it was saved, with its name, its id and its place in the order.
+pub proof fn reads_back(shelf: Shelf) { claim json.try_decode<Shelf>(json.encode(shelf)) == shelf }
 
 pub fn Shelf.new(name: Str, picture: Picture) -> Shelf {
   Shelf { entries: [Entry { id: 0, name, picture }], next_id: 1 }

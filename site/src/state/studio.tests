@@ -1,6 +1,8 @@
+import json
 import test_tabs { open_tab, role, wait }
 
-import ../helpers { drag, point_at, row_clues, verdict }
+import ../helpers { cells_in, drag, open_with, point_at, row_clues, verdict }
+import ../rules/helpers as rule_helpers { picture_of }
 
 with test_tabs
 
@@ -12,6 +14,35 @@ test "the picture and its name outlast a reload, and so does an Undo" {
   tab.click("Undo")
   tab.reload()
   expect verdict(tab) == "8 cells undecided" and tab.value("Picture's name") == "Elevenses"
+}
+
+test "each of several pictures comes back after a reload, with its own name and cells" {
+  set_time_limit(120s)
+  odd_name = `Zoë's "cat" \ 🐈`
+  tab = open_with("##. ..#")
+  tab.click("New")
+  drag(tab, [(14, 0)])
+  tab.type("Picture's name", odd_name)
+  tab.click("Pictures")
+  tab.click("Open Test card")
+  drag(tab, [(0, 1)])
+  tab.reload()
+  expect cells_in(tab, ".surface .ink") == "0,0 1,0 0,1 2,1"
+  tab.click("Pictures")
+  tab.click("Open {odd_name}")
+  expect cells_in(tab, ".surface .ink") == "14,0" and tab.value("Picture's name") == odd_name
+}
+
+test "a change goes to its own picture, even if another tab has just started one unheard" {
+  tab = open_with("##. ..#")
+  var theirs = Shelf("Test card", picture_of("##. ..#"))
+  theirs.add("Theirs", picture_of("#. ##"))
+  tab.store(:unsent, "shelf", json.encode(theirs), is_heard: false)
+  tab.press("i")
+
+  var expected = Shelf("Test card", picture_of("..# ##."))
+  expected.add("Theirs", picture_of("#. ##"))
+  expect tab.stored(:unsent, "shelf") == json.encode(expected)
 }
 
 test "neither Undo nor an unfinished stroke erases what another tab painted" {
