@@ -1,0 +1,105 @@
+// Finds the grid, its cells and the clues' numbers in a figure's pixels, as a reader's eye would.
+// It knows the size of a cell, and nothing else of how the figure was laid out.
+import ./bitmap { Bitmap, black, white }
+
+const cell_pixels = 80
+
+// A heavy line covers this many pixels on each side of a cell's edge.
+const line_reach = 2
+
+// The digits of one number are closer than this, and two numbers in a row aren't.
+const number_gap = 12
+
+// `cells` has "#" for a black cell, "." for a white one and "?" for any other, with a space between
+// rows. Each clue has the picture of each of its numbers.
+pub data Scan { cells: Text, rows: List<List<Bitmap>>, columns: List<List<Bitmap>> }
+
+pub fn scan(figure: Bitmap) -> Scan {
+  // The grid's border is the last thing on the right and at the foot.
+  (right, bottom) = (inked_columns(figure).end, inked_rows(figure).end)
+  (left, top) =
+    (inked_columns(figure.row(bottom - 1)).start, inked_rows(figure.column(right - 1)).start)
+  (width, height) = (cells_across(right - left), cells_across(bottom - top))
+  if not figure.cropped(0, 0, left + line_reach, top).is_all(white) {
+    panic("there's ink in the corner")
+  }
+
+  xs = List.filled_by(width, x => left + line_reach + x * cell_pixels)
+  ys = List.filled_by(height, y => top + line_reach + y * cell_pixels)
+  Scan {
+    cells: ys.map(y => xs.map(x => cell_at(figure, x, y)).join("")).join(" "),
+    rows: ys.map(y => numbers_across(figure.cropped(0, y, left, cell_pixels))),
+    columns: xs.map(x => numbers_down(figure.cropped(x, 0, cell_pixels, top))),
+  }
+}
+
+fn cells_across(pixels: Int) -> Int {
+  if pixels % cell_pixels != 2 * line_reach { panic("the grid isn't a whole number of cells") }
+  pixels / cell_pixels
+}
+
+fn cell_at(figure: Bitmap, left: Int, top: Int) -> Text {
+  (half, inner) = (cell_pixels / 2, cell_pixels - 2 * line_reach)
+  is_ruled = figure.at(left, top + half) != white and figure.at(left + half, top) != white
+  inside = figure.cropped(left + line_reach, top + line_reach, inner, inner)
+  if inside.is_all(black) { "#" } else if inside.is_all(white) and is_ruled { "." } else { "?" }
+}
+
+fn numbers_across(strip: Bitmap) -> List<Bitmap> {
+  spans(strip.width, number_gap, x => strip.column(x))
+    .map(span => trimmed(strip.cropped(span.start, 0, span.size(), strip.height)))
+}
+
+fn numbers_down(strip: Bitmap) -> List<Bitmap> {
+  spans(strip.height, 1, y => strip.row(y))
+    .map(span => trimmed(strip.cropped(0, span.start, strip.width, span.size())))
+}
+
+fn trimmed(part: Bitmap) -> Bitmap {
+  (across, down) = (inked_columns(part), inked_rows(part))
+  part.cropped(across.start, down.start, across.size(), down.size())
+}
+
+data Span { start: Int, end: Int }
+
+fn Span.size(self) -> Int { @end - @start }
+
+fn inked_columns(part: Bitmap) -> Span { spans(part.width, part.width, x => part.column(x))[0] }
+
+fn inked_rows(part: Bitmap) -> Span { spans(part.height, part.height, y => part.row(y))[0] }
+
+// The stretches of lines that have ink, where it takes `gap` white lines to part two of them.
+fn spans(count: Int, gap: Int, line: fn(Int) -> Bitmap) -> List<Span> {
+  var found = List<Span>()
+  for at in 0..count {
+    if line(at).is_all(white) { continue }
+    if found.last() is some(last) and at - last.end < gap {
+      found[found.size - 1].end = at + 1
+    } else {
+      found.push(Span { start: at, end: at + 1 })
+    }
+  }
+
+  found
+}
+
+// The patches of paper that ink surrounds, of which an 8 has two.
+pub fn count_holes(number: Bitmap) -> Int {
+  var is_paper = number.grays.map(gray => gray > 127), holes = 0
+  for start in 0..is_paper.size {
+    if not is_paper[start] { continue }
+    var waiting: List<(Int, Int)> = [(start % number.width, start / number.width)]
+    var is_closed = true
+    while waiting.pop() is some((x, y)) {
+      if not (0 <= x < number.width and 0 <= y < number.height) {
+        is_closed = false
+      } else if replace(edit is_paper[y * number.width + x], false) {
+        waiting.extend([(x - 1, y), (x + 1, y), (x, y - 1), (x, y + 1)])
+      }
+    }
+
+    if is_closed { holes += 1 }
+  }
+
+  holes
+}
