@@ -2,6 +2,7 @@
 import browser
 
 import ../rules/drawing { Frame, Label, column_labels, grid_lines, row_labels, squares }
+import ../rules/grid { Cell }
 import ../rules/picture { Clues }
 import ../rules/puzzle { Puzzle }
 
@@ -11,14 +12,24 @@ const scale = 4
 pub type Figure = puzzle | answer
 
 pub fn save_picture(puzzle: Puzzle, figure: Figure) {
-  blob = await drawn(puzzle, figure).convert_to_blob(type: "image/png")
+  // Both figures are drawn from the picture's own clues, and only the answer from any of its cells.
+  claim before drawn(clues, _) { clues.describe(puzzle.picture) }
+  claim before drawn(_, inked) {
+    every cell: Cell {
+      inked.has(cell) == (figure == :answer and puzzle.picture.holds(cell, true))
+    }
+  }
+
+  ink = if figure == :answer { puzzle.picture.cells_with(true) } else { [] }
+  blob = await drawn(puzzle.clues, ink).convert_to_blob(type: "image/png")
   bytes = (await blob.array_buffer()).list()
   suffix = if puzzle.verdict() is :ready(_) { "" } else { "-draft" }
   Files.download(Files.from_bytes("nonogram-{figure.name}{suffix}.png", "image/png", bytes))
 }
 
-fn drawn(puzzle: Puzzle, figure: Figure) -> OffscreenCanvas {
-  frame = Frame.snug(puzzle.clues)
+// It isn't given the picture, so it can't give the answer away.
+fn drawn(clues: Clues, ink: [Cell]) -> OffscreenCanvas {
+  frame = Frame.snug(clues)
   canvas = OffscreenCanvas(frame.width * scale, frame.height * scale)
   pen = canvas.get_context("2d") else panic("a new canvas has a 2D context")
   pen.fill_style = "white"
@@ -27,10 +38,10 @@ fn drawn(puzzle: Puzzle, figure: Figure) -> OffscreenCanvas {
   pen.translate(-frame.left, -frame.top)
 
   pen.fill_style = "black"
-  if figure == :answer { pen.fill(Path2D(squares(puzzle.picture.cells_with(true)))) }
-  write_clues(pen, puzzle.clues)
-  rule(pen, grid_lines(puzzle.clues, 1), "#777", 0.5)
-  rule(pen, grid_lines(puzzle.clues, 5), "#333", 1.0)
+  pen.fill(Path2D(squares(ink)))
+  write_clues(pen, clues)
+  rule(pen, grid_lines(clues, 1), "#777", 0.5)
+  rule(pen, grid_lines(clues, 5), "#333", 1.0)
   canvas
 }
 
