@@ -2,6 +2,7 @@ import widgets/dialog
 import widgets/tabs
 import widgets/tooltips
 
+import ./rules/shelf
 import ./state/attempt
 import ./state/commands
 import ./state/studio
@@ -11,6 +12,9 @@ import ./views/print { PrintScreen }
 import ./views/sheets { Sheets }
 import ./views/try_it { TryScreen }
 import ./views/watch { WatchScreen }
+
+// Deleting a picture can't be undone, so no handler does it without a yes.
+claim before shelf.Shelf.remove(_, _) { dialog.confirm returned true }
 
 table Screen | label: Str {
   paint      | "Paint"
