@@ -37,6 +37,7 @@ pub fn Advice.search(picture: Picture) -> Advice {
     invariant every done in 0..y { covers_row(suggestions, picture, done, picture.width) }
 
     for x in 0..picture.width {
+      // The part of this row that's been tried is covered too.
       invariant covers_row(suggestions, picture, y, x)
 
       cell = Cell { x, y }

@@ -89,8 +89,6 @@ pub fn Grid.cells_with<T: Equal>(self, value: T) -> List<Cell> {
 
   var cells = List<Cell>()
   for y, row in @rows {
-    invariant every cell: Cell { cells.has(cell) == (@holds(cell, value) and cell.y < y) }
-
     for x, other in row {
       invariant every cell: Cell {
         cells.has(cell) == (@holds(cell, value) and (cell.y, cell.x) < (y, x))

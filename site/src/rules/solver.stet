@@ -96,8 +96,9 @@ pub fn solve(clues: Clues) -> Solution {
   var marks = nothing_known(clues.columns.size, clues.rows.size)
   var rounds = List<Round>()
   loop {
-    invariant follows_from(clues, marks)
+    // Each round is read off the last one's marks, rules out no answer, and leaves fewer undecided.
     invariant is_line_by_line(clues, start, rounds, marks)
+    invariant follows_from(clues, marks)
     decreases marks.count(:undecided)
 
     after_rows = settle_rows(clues.rows, marks)
@@ -107,10 +108,8 @@ pub fn solve(clues: Clues) -> Solution {
 
     proof round_keeps_answers(clues, marks, after_rows, settled_columns)
     proof round_decides_something(marks, after_rows, settled_columns)
-    round = Round { after_rows, after_columns: settled_columns.transposed() }
-    proof one_more_round(clues, start, rounds, marks, round)
-    marks = round.after_columns
-    rounds.push(round)
+    marks = settled_columns.transposed()
+    rounds.push(Round { after_rows, after_columns: marks })
   }
 }
 

@@ -7,7 +7,6 @@ proof fn only_one_has_its_id(entries: [Entry], at: Int, id: Int) {
   claim others(entries, id) == entries[..at] + entries[at + 1..]
 
   (before, after) = (entries[..at], entries[at + 1..])
-  prove entries == before + [entries[at]] + after
   prove before.filter(entry => entry.id == id).is_empty() and others(before, id) == before
   prove after.filter(entry => entry.id == id).is_empty() and others(after, id) == after
 }

@@ -23,14 +23,6 @@ proof fn round_keeps_answers(clues: Clues, before: Marks, after_rows: Marks, col
   require follows_from(clues, before) and keeps_answers(clues.rows, before, after_rows)
   require keeps_answers(clues.columns, after_rows.transposed(), columns)
   claim follows_from(clues, columns.transposed())
-
-  prove every answer: Picture {
-    if clues.describe(answer) { admits(columns.transposed(), answer) }
-  } by {
-    prove admits(after_rows, answer)
-    prove admits(after_rows.transposed(), answer.transposed())
-    prove admits(columns, answer.transposed())
-  }
 }
 
 // The columns can't take back what the rows decided, so a change in either is a change overall.
@@ -65,9 +57,4 @@ proof fn fewer_undecided_in_line(before: [Mark], after: [Mark]) {
   claim after == before or undecided_in(after) < undecided_in(before)
 
   if before.size > 0 { fewer_undecided_in_line(before[1..], after[1..]) }
-}
-
-proof fn one_more_round(clues: Clues, start: Marks, rounds: [Round], marks: Marks, round: Round) {
-  require is_line_by_line(clues, start, rounds, marks) and round.follows(clues, marks)
-  claim is_line_by_line(clues, start, rounds + [round], round.after_columns)
 }
