@@ -6,7 +6,12 @@ import ./puzzle { Puzzle }
 // Flipping `cell` leaves `left` cells undecided.
 pub data Suggestion { cell: Cell, left: Int }
 
-pub fn undecided_in(picture: Picture) -> Int { Puzzle(picture).undecided() }
+pub fn undecided_in(picture: Picture) -> Int {
+  // The claims below count with this too, so a slip here would otherwise change both sides.
+  claim any puzzle: Puzzle { puzzle.picture == picture and result == puzzle.undecided() }
+
+  Puzzle(picture).undecided()
+}
 
 // The change leaves as many cells undecided as it says, and that's fewer than before.
 pub spec fn Suggestion.helps(self, picture: Picture) -> Bool {

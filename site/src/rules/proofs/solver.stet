@@ -38,13 +38,13 @@ proof fn round_decides_something(before: Marks, after_rows: Marks, columns: Mark
   fewer_undecided_in_rows(before.rows, after.rows)
 }
 
-spec fn undecided_in(marks: [Mark]) -> Int { marks.count(mark => mark == :undecided) }
+spec fn count_undecided(marks: [Mark]) -> Int { marks.count(mark => mark == :undecided) }
 
 proof fn fewer_undecided_in_rows(before: [List<Mark>], after: [List<Mark>]) {
   require before.size == after.size
     and every y in 0..before.size { line_keeps_decided(before[y], after[y]) }
   claim after == before
-    or after.sum(row => undecided_in(row)) < before.sum(row => undecided_in(row))
+    or after.sum(row => count_undecided(row)) < before.sum(row => count_undecided(row))
 
   if before.size > 0 {
     fewer_undecided_in_line(before[0], after[0])
@@ -54,7 +54,7 @@ proof fn fewer_undecided_in_rows(before: [List<Mark>], after: [List<Mark>]) {
 
 proof fn fewer_undecided_in_line(before: [Mark], after: [Mark]) {
   require line_keeps_decided(before, after)
-  claim after == before or undecided_in(after) < undecided_in(before)
+  claim after == before or count_undecided(after) < count_undecided(before)
 
   if before.size > 0 { fewer_undecided_in_line(before[1..], after[1..]) }
 }
