@@ -1,6 +1,8 @@
-import test_tabs { css, open_tab }
+import test_tabs { css, open_tab, role }
 
-import ../helpers { cells_in, choose_tool, column_clues, drag, row_clues, start_blank, verdict }
+import ../helpers {
+  cells_in, choose_tool, column_clues, drag, open_with, row_clues, start_blank, verdict,
+}
 
 with test_tabs
 
@@ -22,6 +24,14 @@ test "Undo brings back what a smaller size cropped" {
   expect row_clues(tab) == "1 11 | 1 9 2 | 1 9 1"
   tab.click("Undo")
   expect cells_in(tab, ".surface .ink") == before and tab.value("Height") == "15"
+}
+
+// The browser picks an option at each key, so typing "19" chooses 10 on the way.
+test "typing a width of 19 crops one column from a picture that's 20 wide" {
+  tab = open_with("#################### ##................##")
+  tab.type(role(:field, "Width"), "10")
+  tab.type(role(:field, "Width"), "19")
+  expect row_clues(tab) == "19 | 1 2"
 }
 
 test "the picture moves the way that each tool says" {
