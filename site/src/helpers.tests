@@ -3,6 +3,8 @@ import json
 import test_tabs { BrowserTab, css, open_tab }
 
 import ./rules/drawing { cell_size, middle }
+import ./rules/picture { Picture }
+import ./rules/shelf { Shelf }
 
 // Opens the page with this picture saved. Spaces separate its rows.
 pub fn open_with(picture: Str) -> BrowserTab {
@@ -15,6 +17,13 @@ pub fn open_with(picture: Str) -> BrowserTab {
   )
   tab.reload()
   tab
+}
+
+// The open picture, as it would come back after a reload.
+pub fn saved_picture(tab: BrowserTab) -> Picture {
+  text = tab.stored(:unsent, "shelf") else panic("nothing is saved")
+  saved = json.try_decode<Shelf>(text) else panic("the shelf can't be read")
+  saved.entries[0].picture
 }
 
 // The cells that a path covers, as "x,y" in the order that they're drawn.

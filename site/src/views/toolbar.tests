@@ -1,8 +1,11 @@
 import test_tabs { css, open_tab, role }
 
 import ../helpers {
-  cells_in, choose_tool, column_clues, drag, open_with, row_clues, start_blank, verdict,
+  cells_in, choose_tool, column_clues, drag, open_with, row_clues, saved_picture, start_blank,
+  verdict,
 }
+import ../rules/model { speckled }
+import ../rules/picture { to_text }
 
 with test_tabs
 
@@ -32,6 +35,39 @@ test "typing a width of 19 crops one column from a picture that's 20 wide" {
   tab.type(role(:field, "Width"), "10")
   tab.type(role(:field, "Width"), "19")
   expect row_clues(tab) == "19 | 1 2"
+}
+
+type Step = width(Side) | height(Side) | invert | move | undo | redo | start_another
+type Steps = List<Step> where 6 <= it.size <= 12
+
+test "a size gives the same picture, whichever sizes were passed on the way" (
+  seed: u32,
+  steps: Steps,
+) {
+  set_time_limit(120s)
+  var before_resizing = speckled(12, 12, seed, percent: 80)
+  tab = open_with(to_text(before_resizing).join(" "))
+  for step in steps {
+    before_step = saved_picture(tab)
+    var width = before_step.width, height = before_step.height
+    match step {
+      :width(side) => width = side
+      :height(side) => height = side
+      :invert => tab.press_in("Your picture", "i")
+      :move => tab.press_in("Your picture", "d")
+      :undo => tab.press_in("Your picture", "ctrl+z")
+      :redo => tab.press_in("Your picture", "ctrl+shift+z")
+      :start_another => tab.click("New")
+    }
+
+    if step is :width(_) | :height(_) {
+      tab.type(role(:field, "Width"), "{width}")
+      tab.type(role(:field, "Height"), "{height}")
+      expect to_text(saved_picture(tab)) == to_text(resized(before_resizing, width, height))
+    } else if step == :start_another or saved_picture(tab) != before_step {
+      before_resizing = saved_picture(tab)
+    }
+  }
 }
 
 test "the picture moves the way that each tool says" {
