@@ -2,8 +2,8 @@
 import storage
 import extra/undo { History }
 
-import ../rules/edits { flooded }
-import ../rules/grid { Cell }
+import ../rules/edits { flooded, resized }
+import ../rules/grid { Cell, Side }
 import ../rules/picture { Picture }
 import ../rules/puzzle { Puzzle }
 import ../rules/samples
@@ -28,6 +28,9 @@ live kept = @open_entry.picture
 
 var history = History<Picture>.new(max_steps: 200)
 var stroke: Stroke<Bool>? = none
+
+// The picture from before it was resized, for as long as only its size has changed.
+var uncropped: Picture? = none
 
 pub var tool = Tool.pen
 pub var is_mirrored = false
@@ -71,13 +74,28 @@ pub fn change(changed: fn(Picture) -> Picture) {
   keep(changed(@kept))
 }
 
+// A keyboard passes through other sizes on its way to the one that's wanted, so each size is cut
+// from the same picture.
+pub fn resize(width: Side, height: Side) {
+  end_stroke()
+  whole = @uncropped else @kept
+  sized = resized(whole, width, height)
+  keep(sized)
+
+  // Saving can bring in another tab's picture.
+  if @kept == sized { @uncropped = whole }
+}
+
 fn keep(picture: Picture) {
   if picture == @kept { return }
   @history.record(@kept)
   save(Entry { ..@open_entry, picture })
 }
 
-fn save(entry: Entry) { @saved.change(it => it.update(entry)) }
+fn save(entry: Entry) {
+  if entry.picture != @kept { @uncropped = none }
+  @saved.change(it => it.update(entry))
+}
 
 pub fn rename(name: Str) { save(Entry { ..@open_entry, name }) }
 
@@ -108,8 +126,8 @@ pub fn delete(id: Int) {
   @saved.change(it => it.remove(id))
 }
 
-// Otherwise Undo, or the end of a stroke, would save an old picture over a different one.
+// Otherwise Undo, a resize or the end of a stroke would save an old picture over a different one.
 fn forget_history() {
-  @stroke = none
+  (@stroke, @uncropped) = (none, none)
   @history.clear()
 }

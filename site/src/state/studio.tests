@@ -1,7 +1,7 @@
 import json
 import test_tabs { open_tab, role, wait }
 
-import ../helpers { cells_in, drag, open_with, point_at, row_clues, verdict }
+import ../helpers { cells_in, drag, open_with, point_at, row_clues, saved_picture, verdict }
 import ../rules/helpers as rule_helpers { picture_of }
 
 with test_tabs
@@ -43,6 +43,16 @@ test "a change goes to its own picture, even if another tab has just started one
   var expected = Shelf("Test card", picture_of("..# ##."))
   expected.add("Theirs", picture_of("#. ##"))
   expect tab.stored(:unsent, "shelf") == json.encode(expected)
+}
+
+test "resizing never carries one picture over to another that a second tab has started" {
+  tab = open_with("##. ..#")
+  var theirs = Shelf("Test card", picture_of("##. ..#"))
+  theirs.add("Theirs", picture_of("#. ##"))
+  tab.store(:unsent, "shelf", json.encode(theirs), is_heard: false)
+  tab.type("Width", "5")
+  tab.type("Height", "4")
+  expect saved_picture(tab) == picture_of(".. #. ## ..")
 }
 
 test "neither Undo nor an unfinished stroke erases what another tab painted" {

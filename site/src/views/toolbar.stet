@@ -3,7 +3,6 @@ import icons { Icon }
 import widgets/menus { Menu, MenuItem }
 import widgets/shortcuts { KeyCaps }
 
-import ../rules/edits { resized }
 import ../rules/grid { Side, longest_side, shortest_side }
 import ../state/commands { Command }
 import ../state/studio
@@ -44,13 +43,13 @@ pub view Toolbar() {
       <SideField
         label="Width"
         side={studio.current.picture.width}
-        on.change={studio.change(it => resized(it, value, it.height))}
+        on.change={studio.resize(value, studio.current.picture.height)}
       />
       "×"
       <SideField
         label="Height"
         side={studio.current.picture.height}
-        on.change={studio.change(it => resized(it, it.width, value))}
+        on.change={studio.resize(studio.current.picture.width, value)}
       />
     </div>
   </div>

@@ -4,6 +4,7 @@ import ../helpers {
   cells_in, choose_tool, column_clues, drag, open_with, row_clues, saved_picture, start_blank,
   verdict,
 }
+import ../rules/edits { resized }
 import ../rules/model { speckled }
 import ../rules/picture { to_text }
 
