@@ -38,6 +38,14 @@ test "each sample shows its grade" {
   expect tab.is_visible("5 rounds of reasoning") and tab.value("Width") == "20"
 }
 
+test "a double click on a sample doesn't paint on it" {
+  tab = open_tab("/")
+  tab.click("Pictures")
+  tab.double_click("Start from Night owl")
+  expect tab.value("Picture's name") == "Night owl"
+  expect tab.is_disabled("Undo")
+}
+
 test "deleting asks first, and deleting the last picture leaves a blank one" {
   tab = open_tab("/")
   tab.press("i")
