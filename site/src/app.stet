@@ -5,6 +5,7 @@ import widgets/tooltips
 import ./rules/shelf
 import ./state/attempt
 import ./state/commands
+import ./state/gestures
 import ./state/studio
 import ./views/library { LibraryButtons }
 import ./views/paint { PaintScreen }
@@ -35,7 +36,7 @@ fn press_key(event: KeyEvent) {
 }
 
 view Page() {
-  <div class="app" on.keydown={press_key(event)}>
+  <div class="app" on.keydown={press_key(event)} on.pointerup={gestures.note_click(event)}>
     <Masthead/>
     if studio.is_unreadable {
       <p class="alert warning" role="alert">

@@ -2,6 +2,7 @@
 import ../rules/drawing { Frame, column_band, row_band, squares }
 import ../rules/grid { Cell }
 import ../rules/picture { Clues, Picture }
+import ../state/gestures
 import ./board { Bands, Board }
 
 // `is_secondary` is for the right mouse button, or a press with Shift held.
@@ -44,6 +45,7 @@ pub view Surface(
     cell = cell_under(event)
     if (@holder else event.id) != event.id or not inked.has(cell) { return }
     if event.button != 0 and event.button != right_button { return }
+    if gestures.repeats_click(event) { return }
     (@holder, @cursor) = (event.id, cell)
     on.press(Press { cell, is_secondary: event.button == right_button or event.shift })
   }
@@ -55,6 +57,12 @@ pub view Surface(
     if cell == @cursor { return }
     @cursor = cell
     if @holder is not none { on.move(cell) }
+  }
+
+  fn lift_pointer(event: PointerEvent) {
+    // The page mustn't note this as a click, since two quick presses here are both meant.
+    event.stop_propagation()
+    if @holder == event.id { release() }
   }
 
   fn release() {
@@ -87,7 +95,7 @@ pub view Surface(
       tabindex="0"
       on.pointerdown={press_pointer(event)}
       on.pointermove={move_pointer(event)}
-      on.pointerup={if @holder == event.id { release() }}
+      on.pointerup={lift_pointer(event)}
       on.pointercancel={if @holder == event.id { release() }}
       on.pointerleave={@is_pointed_at = false}
       on.contextmenu={event.prevent_default()}

@@ -1,0 +1,23 @@
+// What the mouse and the fingers do all over the page. A board needs it to tell a stroke from a part
+// of some other gesture.
+
+const double_click_ms = 500.0
+
+// A finger that means to stay in one place can stray by this many pixels.
+const wobble = 24.0
+
+var last_click: PointerEvent? = none
+
+pub fn note_click(click: PointerEvent) {
+  @last_click = click
+}
+
+// If a double click's first half closes a dialog or a menu, its second lands on what was behind.
+pub fn repeats_click(press: PointerEvent) -> Bool {
+  click = @last_click else return false
+  press.time_stamp - click.time_stamp < double_click_ms and is_near(click, press)
+}
+
+fn is_near(one: PointerEvent, other: PointerEvent) -> Bool {
+  (one.client_x - other.client_x).hypot(one.client_y - other.client_y) < wobble
+}
