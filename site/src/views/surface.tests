@@ -1,6 +1,6 @@
 import test_tabs { BrowserTab, css, wait }
 
-import ../helpers { open_with, saved_picture }
+import ../helpers { cells_in, open_with, saved_picture }
 import ../rules/picture { to_text }
 
 with test_tabs
@@ -67,4 +67,14 @@ test "quick presses on the grid itself all paint" {
   }
 
   expect to_text(saved_picture(tab))[0] == "###" + ".".repeat(22)
+}
+
+test "pinching to zoom leaves the picture alone" {
+  tab = open_with("..... ..... ..#.. ..... .....")
+  tab.finger_down("Your picture", 30.0, 30.0)
+  tab.finger_down("Your picture", 70.0, 70.0, finger: 2)
+  tab.finger_move("Your picture", 95.0, 95.0, finger: 2)
+  tab.finger_up()
+  tab.finger_up(finger: 2)
+  expect cells_in(tab, ".surface .ink") == "2,2"
 }
