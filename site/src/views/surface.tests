@@ -78,3 +78,32 @@ test "pinching to zoom leaves the picture alone" {
   tab.finger_up(finger: 2)
   expect cells_in(tab, ".surface .ink") == "2,2"
 }
+
+test "wherever a pinch begins, and with any tool, it leaves the cells and their history alone" {
+  set_time_limit(120s)
+  tool = each("Pen", "Bucket", "Try it")
+  tab = open_with("..... .###. .###. .###. .....")
+  tab.press("i")
+  tab.click("Undo")
+  tab.click(tool)
+  before = (cells_in(tab, ".surface .ink"), saved_picture(tab))
+
+  on_ink = (css(".surface"), 39.0, 39.0)
+  on_blank = (css(".surface"), 90.0, 90.0)
+  off_board = (css(".desk footer"), 400.0, 10.0)
+  (first, second) = each((on_ink, on_blank), (on_blank, off_board), (off_board, on_ink))
+  tab.finger_down(first.0, first.1, first.2)
+  tab.finger_move(first.0, first.1 + 2.0, first.2 + 2.0)
+  tab.finger_down(second.0, second.1, second.2, finger: 2)
+  tab.finger_move(css(".surface"), -30.0, -30.0, finger: if first == off_board { 2 } else { 1 })
+  tab.finger_up()
+  tab.finger_up(finger: 2)
+  expect (cells_in(tab, ".surface .ink"), saved_picture(tab)) == before
+  expect tab.is_disabled("Undo") and (tool == "Try it" or tab.is_enabled("Redo"))
+
+  // One finger still draws afterward, even if a call then interrupts it.
+  tab.finger_down(css(".surface"), 10.0, 10.0)
+  tab.finger_move(css(".surface"), 90.0, 10.0)
+  tab.cancel_touch()
+  expect cells_in(tab, ".surface .ink").starts_with("0,0 1,0 2,0 3,0 4,0")
+}
