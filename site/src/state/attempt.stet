@@ -48,6 +48,8 @@ pub fn end_stroke() {
   if @stroke.take() is some(ended) { @history.change(edit @kept, it => it = ended.grid) }
 }
 
+pub fn abandon_stroke() { @stroke = none }
+
 pub fn step_back() {
   end_stroke()
   @history.undo(edit @kept)

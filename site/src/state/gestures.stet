@@ -7,8 +7,19 @@ const double_click_ms = 500.0
 const wobble = 24.0
 
 var last_click: PointerEvent? = none
+var fingers = Set<Int>()
+
+pub fn note_press(press: PointerEvent) {
+  if press.touch { @fingers.add(press.id) }
+}
+
+pub fn note_lift(lift: PointerEvent) { @fingers.swap_remove(lift.id) }
+
+// When the browser takes over, it takes every finger.
+pub fn note_cancel() { @fingers.clear() }
 
 pub fn note_click(click: PointerEvent) {
+  note_lift(click)
   @last_click = click
 }
 
@@ -16,6 +27,11 @@ pub fn note_click(click: PointerEvent) {
 pub fn repeats_click(press: PointerEvent) -> Bool {
   click = @last_click else return false
   press.time_stamp - click.time_stamp < double_click_ms and is_near(click, press)
+}
+
+// The pointer has left the place where it was pressed, and isn't one finger of a pinch.
+pub fn is_drag(press: PointerEvent, move: PointerEvent) -> Bool {
+  @fingers.size <= 1 and not is_near(press, move)
 }
 
 fn is_near(one: PointerEvent, other: PointerEvent) -> Bool {

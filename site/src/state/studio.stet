@@ -45,28 +45,28 @@ pub fn choose_tool(chosen: Tool) { @tool = chosen }
 
 pub fn toggle_mirror() { @is_mirrored = not @is_mirrored }
 
-// A stroke that begins on a filled cell erases.
+// A stroke that begins on a filled cell erases. Nothing is saved until it ends.
 pub fn begin_stroke(cell: Cell, always_erases: Bool) {
   end_stroke()
   is_filling = not always_erases and not @kept.at(cell)
-  match @tool {
-    :pen => @stroke = Stroke(@kept, cell, is_filling, is_mirrored: @is_mirrored)
-    :bucket => pour(cell, is_filling)
-  }
+  picture = if @tool == :bucket { poured(cell, is_filling) } else { @kept }
+  @stroke = Stroke(picture, cell, is_filling, is_mirrored: @is_mirrored)
 }
 
-fn pour(cell: Cell, is_filling: Bool) {
-  poured = flooded(@kept, cell, is_filling)
-  keep(if @is_mirrored { flooded(poured, @kept.opposite(cell), is_filling) } else { poured })
+fn poured(cell: Cell, is_filling: Bool) -> Picture {
+  one_side = flooded(@kept, cell, is_filling)
+  if @is_mirrored { flooded(one_side, @kept.opposite(cell), is_filling) } else { one_side }
 }
 
 pub fn extend_stroke(cell: Cell) {
-  if edit @stroke is some(stroke) { stroke.extend_to(cell) }
+  if @tool == :pen and edit @stroke is some(stroke) { stroke.extend_to(cell) }
 }
 
 pub fn end_stroke() {
   if @stroke.take() is some(ended) { keep(ended.grid) }
 }
+
+pub fn abandon_stroke() { @stroke = none }
 
 // Makes a change that Undo takes back as one step.
 pub fn change(changed: fn(Picture) -> Picture) {

@@ -22,6 +22,7 @@ pub view PaintScreen(on.print, on.try_it) {
         on.press={studio.begin_stroke(value.cell, value.is_secondary)}
         on.move={studio.extend_stroke(value)}
         on.release={studio.end_stroke()}
+        on.abandon={studio.abandon_stroke()}
       >
         <ClueNumbers clues={studio.current.clues}/>
         <Ink cells={studio.current.picture.cells_with(true)}/>

@@ -18,7 +18,8 @@ table arrow_step(key: Str) -> (Int, Int)? {
   else         => none
 }
 
-// A press is always on the grid, but a drag may leave it.
+// A press is always on the grid, but a drag may leave it. It ends in `on.release`, or in
+// `on.abandon` if it turns out not to be a stroke.
 pub view Surface(
   label: Str,
   frame: Frame,
@@ -27,13 +28,15 @@ pub view Surface(
   on.press: Press,
   on.move: Cell,
   on.release,
+  on.abandon,
   children: view(),
 ) {
   var cursor = Cell { x: 0, y: 0 }
   var is_pointed_at = false
 
   // Only the pointer that began a stroke can go on with it, so a resting palm draws nothing.
-  var holder: Int? = none
+  var holder: PointerEvent? = none
+  var has_dragged = false
 
   live shown_cursor = inked.nearest(@cursor)
 
@@ -43,15 +46,16 @@ pub view Surface(
 
   fn press_pointer(event: PointerEvent) {
     cell = cell_under(event)
-    if (@holder else event.id) != event.id or not inked.has(cell) { return }
+    if (@holder?.id else event.id) != event.id or not inked.has(cell) { return }
     if event.button != 0 and event.button != right_button { return }
     if gestures.repeats_click(event) { return }
-    (@holder, @cursor) = (event.id, cell)
+    (@holder, @has_dragged, @cursor) = (event, false, cell)
     on.press(Press { cell, is_secondary: event.button == right_button or event.shift })
   }
 
   fn move_pointer(event: PointerEvent) {
-    if (@holder else event.id) != event.id { return }
+    if (@holder?.id else event.id) != event.id { return }
+    if @holder is some(press) and gestures.is_drag(press, event) { @has_dragged = true }
     cell = cell_under(event)
     @is_pointed_at = inked.has(cell)
     if cell == @cursor { return }
@@ -62,7 +66,15 @@ pub view Surface(
   fn lift_pointer(event: PointerEvent) {
     // The page mustn't note this as a click, since two quick presses here are both meant.
     event.stop_propagation()
-    if @holder == event.id { release() }
+    gestures.note_lift(event)
+    if @holder?.id == event.id { release() }
+  }
+
+  // The browser has taken over. A pinch has to leave no mark, but an interrupted drag is kept.
+  fn cancel_pointer(event: PointerEvent) {
+    if @holder?.id != event.id { return }
+    @holder = none
+    if @has_dragged { on.release() } else { on.abandon() }
   }
 
   fn release() {
@@ -96,7 +108,7 @@ pub view Surface(
       on.pointerdown={press_pointer(event)}
       on.pointermove={move_pointer(event)}
       on.pointerup={lift_pointer(event)}
-      on.pointercancel={if @holder == event.id { release() }}
+      on.pointercancel={cancel_pointer(event)}
       on.pointerleave={@is_pointed_at = false}
       on.contextmenu={event.prevent_default()}
       on.keydown={press_key(event)}

@@ -36,6 +36,7 @@ pub view TryScreen() {
         on.press={attempt.begin_stroke(value.cell, if value.is_secondary { :blank } else { @mark })}
         on.move={attempt.extend_stroke(value)}
         on.release={attempt.end_stroke()}
+        on.abandon={attempt.abandon_stroke()}
       >
         <ClueNumbers clues={studio.current.clues} met={attempt.clues}/>
         if @is_solved {
