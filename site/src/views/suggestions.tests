@@ -1,4 +1,4 @@
-import test_tabs { BrowserTab, css, open_tab, wait }
+import test_tabs { BrowserTab, css, open_tab, role, wait }
 
 import ../helpers { cells_in, drag, open_with, row_clues, verdict }
 import ../rules/grid { Cell }
@@ -45,6 +45,15 @@ test "pointing at a suggestion shows what it would settle, and changes nothing" 
   tab.hover(css("h1"))
   expect cells_in(tab, ".would-settle") == ""
   expect verdict(tab) == "16 cells undecided" and tab.is_disabled("Undo")
+}
+
+test "a preview ends if the keyboard leaves the screen while the mouse is on a suggestion" {
+  tab = open_tab("/")
+  wait(1s)
+  tab.hover(first_offer)
+  tab.press_in(role(:tab, "Print"), "enter")
+  tab.click("Paint")
+  expect cells_in(tab, ".would-settle") == ""
 }
 
 test "suggestions go as soon as the picture changes" {
