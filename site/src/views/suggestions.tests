@@ -56,6 +56,28 @@ test "a preview ends if the keyboard leaves the screen while the mouse is on a s
   expect cells_in(tab, ".would-settle") == ""
 }
 
+test "once nothing points at a suggestion, just the undecided cells are shaded" {
+  tab = open_tab("/")
+  undecided = cells_in(tab, ".shading")
+  wait(1s)
+  if each(true, false) { tab.hover(first_offer) } else { tab.focus(first_offer) }
+  expect cells_in(tab, ".shading") != undecided
+
+  // Each of these takes the suggestion away without moving the mouse, and then brings it back.
+  paint_again = (role(:tab, "Paint"), "enter")
+  (away, back) = each(
+    ((role(:tab, "Watch it solve"), "enter"), paint_again),
+    ((role(:tab, "Try it"), "enter"), paint_again),
+    ((role(:button, "Pictures"), "enter"), (role(:button, "Close"), "enter")),
+    ((css(".surface"), "d"), (css(".surface"), "ctrl+z")),
+  )
+  tab.press_in(away.0, away.1)
+  tab.hover(if tab.is_visible(role(:dialog)) { role(:button, "Close") } else { css("h1") })
+  tab.press_in(back.0, back.1)
+  wait(1s)
+  expect cells_in(tab, ".shading") == undecided and cells_in(tab, ".would-settle") == ""
+}
+
 test "suggestions go as soon as the picture changes" {
   tab = open_tab("/")
   wait(1s)
