@@ -5,6 +5,9 @@ import ../state/adviser
 import ../state/studio
 
 pub view SuggestionsCard() {
+  // An offer that went with an earlier card never heard the pointer leave it.
+  task end_old_preview { adviser.consider(none) }
+
   <section class="suggestions" tabindex="-1">
     <h2>"Changes that would help"</h2>
     match adviser.found?.size {
