@@ -36,7 +36,13 @@ fn press_key(event: KeyEvent) {
 }
 
 view Page() {
-  <div class="app" on.keydown={press_key(event)} on.pointerdown={gestures.note_press(event)} on.pointerup={gestures.note_click(event)} on.pointercancel={gestures.note_cancel()}>
+  <div
+    class="app"
+    on.keydown={press_key(event)}
+    on.pointerdown={gestures.note_press(event)}
+    on.pointerup={gestures.note_click(event)}
+    on.pointercancel={gestures.note_cancel()}
+  >
     <Masthead/>
     if studio.is_unreadable {
       <p class="alert warning" role="alert">

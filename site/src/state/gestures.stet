@@ -1,5 +1,5 @@
-// What the mouse and the fingers do all over the page. A board needs it to tell a stroke from a part
-// of some other gesture.
+// What the mouse and the fingers do all over the page. A board needs it to tell a stroke from a
+// part of some other gesture.
 
 const double_click_ms = 500.0
 
