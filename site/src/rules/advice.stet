@@ -26,10 +26,17 @@ spec fn is_full_ranking(suggestions: [Suggestion], picture: Picture) -> Bool {
     and every at in 1..suggestions.size { suggestions[at - 1].left <= suggestions[at].left }
 }
 
+spec fn has_no_repeats(suggestions: [Suggestion]) -> Bool {
+  every cell: Cell {
+    suggestions.count(suggestion => suggestion.cell == cell) <= 1
+  }
+}
+
 // A search takes a while, so its answer remembers which picture it was about.
 pub type Advice { picture: Picture, suggestions: List<Suggestion> }
   claim every suggestion in @suggestions { suggestion.helps(@picture) }
   claim is_full_ranking(@suggestions, @picture)
+  claim has_no_repeats(@suggestions)
 
 pub fn Advice.search(picture: Picture) -> Advice {
   claim result.picture == picture
@@ -44,6 +51,10 @@ pub fn Advice.search(picture: Picture) -> Advice {
     for x in 0..picture.width {
       // The part of this row that's been tried is covered too.
       invariant covers_row(suggestions, picture, y, x)
+      invariant every other: Cell {
+        suggestions.count(suggestion => suggestion.cell == other)
+          <= if (other.y, other.x) < (y, x) { 1 } else { 0 }
+      }
 
       cell = Cell { x, y }
       left = undecided_in(flipped(picture, cell))
@@ -75,6 +86,7 @@ pub fn Advice.about(self, picture: Picture) -> List<Suggestion>? {
   }
 
   claim if result is some(suggestions) { is_full_ranking(suggestions, picture) }
+  claim if result is some(suggestions) { has_no_repeats(suggestions) }
   claim (result is none) == (@picture != picture)
 
   if @picture == picture { copy @suggestions } else { none }
