@@ -46,6 +46,22 @@ test "a double click on a sample doesn't paint on it" {
   expect tab.is_disabled("Undo")
 }
 
+test "the picture that's deleted is the one that was asked about, whichever is open" {
+  tab = open_tab("/")
+  for name in ["Bee", "Cow"] {
+    tab.click("New")
+    tab.type("Picture's name", name)
+  }
+
+  names: List<Text> = ["Cow", "Bee", "Time for tea"]
+  doomed = names[each(0..3)]
+  tab.click("Pictures")
+  tab.click("Delete {doomed}")
+  expect tab.is_visible("Delete “{doomed}”?")
+  tab.click("Delete")
+  expect tab.texts(css(".own .name")) == names.filter(name => name != doomed)
+}
+
 test "deleting asks first, and deleting the last picture leaves a blank one" {
   tab = open_tab("/")
   tab.press("i")

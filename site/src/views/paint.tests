@@ -107,3 +107,13 @@ test "with Shift held, a stroke only erases" {
   tab.press("shift+space")
   expect row_clues(tab).starts_with("1 1 |")
 }
+
+test "the right button only erases" {
+  tab = open_tab("/")
+  for x in [0, 4] {
+    point_at(tab, x, 0)
+    tab.right_click(css(".surface"))
+  }
+
+  expect cells_in(tab, ".surface .ink").starts_with("8,0 3,1 ")
+}

@@ -9,6 +9,8 @@ test "the puzzle's sheet has the clues and gives nothing away, and the answer's 
   tab.click("Print")
   expect row_clues(tab, board: ".preview .puzzle-sheet") == "2 1 | 3"
   expect column_clues(tab, board: ".preview .puzzle-sheet") == "1 | 2 | 1 | 2"
+  expect row_clues(tab, board: ".preview .answer-sheet") == "2 1 | 3"
+  expect column_clues(tab, board: ".preview .answer-sheet") == "1 | 2 | 1 | 2"
   expect tab.count(css(".preview .puzzle-sheet .ink")) == 0
   expect cells_in(tab, ".preview .answer-sheet .ink") == "0,0 1,0 3,0 1,1 2,1 3,1"
   expect tab.texts(css(".preview h2")) == ["Picture Logic", "Answer: Test card"]
