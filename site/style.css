@@ -39,8 +39,6 @@ h1, h2 { font-family: var(--font-heading) }
   [role="tab"] { font-size: 1rem }
 }
 
-.app > .alert { margin-bottom: 1rem }
-
 [role="tabpanel"] { margin: 0; padding: 0 }
 
 .screen {

@@ -12,6 +12,7 @@ import ./views/paint { PaintScreen }
 import ./views/print { PrintScreen }
 import ./views/sheets { Sheets }
 import ./views/try_it { TryScreen }
+import ./views/warnings { Warnings }
 import ./views/watch { WatchScreen }
 
 // Deleting a picture can't be undone, so no handler does it without a yes.
@@ -44,11 +45,7 @@ view Page() {
     on.pointercancel={gestures.note_cancel()}
   >
     <Masthead/>
-    if studio.is_unreadable {
-      <p class="alert warning" role="alert">
-        "The pictures saved in this browser couldn't be read, so this is a fresh start."
-      </p>
-    }
+    <Warnings/>
     <main>
       <tabs.Panel id="screens">
         match @screen {

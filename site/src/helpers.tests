@@ -72,3 +72,11 @@ pub fn start_blank(tab: BrowserTab, width: Int, height: Int) {
   tab.type("Height", "{height}")
   choose_tool(tab, "Clear")
 }
+
+// The names that Pictures lists as someone's own.
+pub fn own_names(tab: BrowserTab) -> List<Text> {
+  tab.click("Pictures")
+  names = tab.texts(css(".own .name"))
+  tab.click("Close")
+  names
+}

@@ -25,8 +25,12 @@ pub Entry is StandIn {
   }
 }
 
+// How many pictures in some damaged text couldn't be read. It's total if none could.
+pub data Loss { count: Int, is_total: Bool }
+
 // The first entry is the open one, and the rest follow in the order that they were last open.
-pub type Shelf { pub readonly entries: List<Entry>, next_id: Int }
+// A loss is saved with them until its warning is dismissed.
+pub type Shelf { pub readonly entries: List<Entry>, next_id: Int, pub loss: Loss? = none }
   // There's always a picture to work on.
   claim @entries.size > 0
   // No two pictures have the same id, and the next id isn't in use.
@@ -43,6 +47,32 @@ pub proof fn reads_back(shelf: Shelf) { claim json.try_decode<Shelf>(json.encode
 
 pub fn Shelf.new(name: Str, picture: Picture) -> Shelf {
   Shelf { entries: [Entry { id: 0, name, picture }], next_id: 1 }
+}
+
+// Shelves entries whose ids can't be trusted. Each keeps its id unless an earlier one has it, since
+// another tab may be about to save under it.
+pub fn Shelf.mended(found: [Entry], next_id: Int) -> Shelf {
+  require found.size > 0
+
+  // A repeated id or a wrong next id loses no picture, and nothing but an id changes.
+  claim result.entries.size == found.size
+  claim every at, entry in found {
+    result.entries[at] == Entry { ..entry, id: result.entries[at].id }
+  }
+
+  var free_id =
+    max(next_id, 1 + (found.map(entry => entry.id).max() else panic("there's an entry")))
+  var entries = List<Entry>()
+  for entry in found {
+    if entries.any(earlier => earlier.id == entry.id) {
+      entries.push(Entry { ..entry, id: free_id })
+      free_id += 1
+    } else {
+      entries.push(entry)
+    }
+  }
+
+  Shelf { entries, next_id: free_id }
 }
 
 pub fn Shelf.add(edit self, name: Str, picture: Picture) {

@@ -6,20 +6,20 @@ import ../rules/edits { flooded, resized }
 import ../rules/grid { Cell, Side }
 import ../rules/picture { Picture }
 import ../rules/puzzle { Puzzle }
+import ../rules/rescue { rescued }
 import ../rules/samples
 import ../rules/shelf { Entry, Shelf }
 import ../rules/stroke { Stroke }
 
 pub type Tool = pen | bucket
 
-live saved = storage.slot(
-  "shelf",
-  Shelf("Time for tea", samples.teacup),
-  area: :unsent,
-  on.outside_change: forget_history(),
-)
+// The slot falls back on this if there's no saved text, or if any of it is damaged. It keeps a copy
+// of damaged text before it saves over it.
+var fallback = read_fallback()
 
-pub live is_unreadable = @saved.is_unreadable
+live saved = storage.slot("shelf", @fallback, area: :unsent, on.outside_change: catch_up())
+
+pub live loss = @saved.value.loss
 pub live entries = @saved.value.entries
 pub live open_entry = @entries[0]
 
@@ -40,6 +40,18 @@ pub live current = Puzzle(@stroke?.grid else @kept)
 
 pub live can_undo = @history.can_undo()
 pub live can_redo = @history.can_redo()
+
+fn read_fallback() -> Shelf {
+  fresh = Shelf("Time for tea", samples.teacup)
+  rescued(Storage.get(:unsent, "shelf") else return fresh, fresh)
+}
+
+fn catch_up() {
+  if @saved.found is none { @fallback = read_fallback() }
+  forget_history()
+}
+
+pub fn dismiss_loss() { @saved.change(it => it.loss = none) }
 
 pub fn choose_tool(chosen: Tool) { @tool = chosen }
 

@@ -74,7 +74,7 @@ test "saved text that can't be read is reported, and the page still works" {
   text = each(
     `{"entries":[],"next_id":1}`,
     `{"entries":[{"id":0,"name":"","rows":["#","##"]}],"next_id":1}`,
-    `{"entries":[{"id":0,"name":"","rows":["#.","##"]}],"next_id":0}`,
+    `{"entries":[{"id":0,"name":"","rows":["#.","##"]}],"next_`,
   )
   tab.store(:unsent, "shelf", text)
   tab.reload()

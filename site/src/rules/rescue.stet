@@ -1,0 +1,42 @@
+// Reads as much as it can of saved text that's damaged.
+import json
+
+import ./picture { Picture, parse }
+import ./shelf { Entry, Loss, Shelf }
+
+// The page gives out ids from 0, so no other tab knows a picture by this one.
+const unknown_id = -1
+
+// Every picture that can be read, in order, or `fresh` if there's none.
+pub fn rescued(text: Str, take fresh: Shelf) -> Shelf {
+  doc = json.parse_with(text, lenient) catch _ {
+    fresh.loss = Loss { count: 0, is_total: true }
+    return fresh
+  }
+
+  items = (doc.at("entries").as_list() else json.no_items).list()
+  found = items.filter_map(item => entry_in(item))
+  loss = Loss { count: items.size - found.size, is_total: found.is_empty() }
+  var shelf = if loss.is_total { fresh } else { Shelf.mended(found, id_in(doc.at("next_id"))) }
+  if loss.is_total or loss.count > 0 { shelf.loss = loss }
+  shelf
+}
+
+// What's wrong inside one picture mustn't make the whole text unreadable.
+pub const lenient = json.Options { allow_duplicates: true, keep_deeper_raw: true }
+
+fn entry_in(item: json.Node) -> Entry? {
+  Entry { id: id_in(item.at("id")), name: name_in(item), picture: try picture_in(item) }
+}
+
+// A huge id is taken for damage, since it could leave no room for the next.
+fn id_in(number: json.Node) -> Int {
+  Int(number.decode<u32>() catch _ { return unknown_id })
+}
+
+// The cells are the work, so they're worth keeping even without their name.
+pub fn name_in(item: json.Node) -> Text { item.at("name").as_text() else "" }
+
+pub fn picture_in(item: json.Node) -> Picture? {
+  parse(item.at("rows").decode<List<Text>>() catch _ { return none })
+}

@@ -1,0 +1,27 @@
+// Warns of pictures that couldn't be read.
+import ../rules/shelf { Loss }
+import ../state/studio
+
+pub view Warnings() {
+  if studio.loss is some(loss) {
+    <Warning text={describe(loss)} on.dismiss={studio.dismiss_loss()}/>
+  }
+}
+
+fn describe(loss: Loss) -> Text {
+  pictures = loss.count.with_noun("picture", "pictures")
+  if not loss.is_total {
+    "{pictures} couldn't be read. The others saved in this browser are still here."
+  } else if loss.count > 0 {
+    "{pictures} couldn't be read. This browser has no others, so this is a fresh start."
+  } else {
+    "The pictures saved in this browser couldn't be read, so this is a fresh start."
+  }
+}
+
+view Warning(text: Str, on.dismiss) {
+  <div class="alert warning">
+    <p role="alert">{text}</p>
+    <button class="small" on.click={on.dismiss()}>"Dismiss"</button>
+  </div>
+}

@@ -1,0 +1,75 @@
+import test_tabs { css, open_tab, role }
+
+import ../helpers { cells_in, drag, open_with, own_names }
+
+with test_tabs
+
+// One row of B is a cell short, and D has the same id as A.
+const damaged = `{"entries":[{"id":0,"name":"A","rows":["#..","..."]},`
+  + `{"id":1,"name":"B","rows":["##.",".."]},`
+  + `{"id":2,"name":"C","rows":["###","..."]},`
+  + `{"id":0,"name":"D","rows":["###","#.."]}],"next_id":4}`
+
+const warning = "1 picture couldn't be read. The others saved in this browser are still here."
+
+test "one damaged picture doesn't hide the rest, and the old text is kept" {
+  set_time_limit(120s)
+  tab = open_tab("/")
+  tab.store(:unsent, "shelf", damaged)
+  tab.reload()
+  expect own_names(tab) == ["A", "C", "D"] and tab.texts(role(:alert)) == [warning]
+  drag(tab, [(2, 1)])
+  expect tab.texts(role(:alert)) == [warning]
+  tab.click("Pictures")
+  tab.click("Delete D")
+  tab.click("Delete")
+  expect tab.texts(css(".own .name")) == ["A", "C"]
+  tab.reload()
+  expect own_names(tab) == ["A", "C"] and cells_in(tab, ".surface .ink") == "0,0 2,1"
+  expect tab.stored(:unsent, "shelf.unread") == damaged
+}
+
+test "a warning stays until it's dismissed, and then stays away" {
+  (text, expected) = each(
+    (damaged[..], warning),
+    (
+      `{"entries":[{},{}]}`,
+      "2 pictures couldn't be read. This browser has no others, so this is a fresh start.",
+    ),
+    ("junk", "The pictures saved in this browser couldn't be read, so this is a fresh start."),
+  )
+  tab = open_tab("/")
+  tab.store(:unsent, "shelf", text)
+  tab.reload()
+  if each(false, true) { tab.press("i") }
+  tab.reload()
+  expect tab.texts(role(:alert)) == [expected]
+  tab.click("Dismiss")
+  expect not tab.is_visible(role(:alert))
+  tab.reload()
+  expect not tab.is_visible(role(:alert)) and tab.stored(:unsent, "shelf.unread") == text
+}
+
+test "a wrong next id loses no picture, and needs no warning" {
+  tab = open_tab("/")
+  tab.store(:unsent, "shelf", `{"entries":[{"id":0,"name":"A","rows":["#.","##"]}],"next_id":0}`)
+  tab.reload()
+  tab.click("New")
+  expect own_names(tab) == ["Untitled", "A"] and not tab.is_visible(role(:alert))
+}
+
+test "a page that's open when the text is damaged keeps the pictures that it has" {
+  tab = open_tab("/")
+  tab.type("Picture's name", "Mine")
+  tab.store(:unsent, "shelf", damaged, is_heard: each(true, false))
+  tab.click("New")
+  tab.reload()
+  expect own_names(tab) == ["Untitled", "Mine"] and tab.stored(:unsent, "shelf.unread") == damaged
+}
+
+test "clearing the browser's data isn't undone by a page that's open" {
+  tab = open_with("#. ##")
+  tab.store(:unsent, "shelf", none)
+  tab.click("New")
+  expect own_names(tab) == ["Untitled", "Time for tea"] and not tab.is_visible(role(:alert))
+}
