@@ -1,0 +1,44 @@
+// A picture in a fifth of the room that its rows take, since each is saved with many earlier
+// states.
+import codec
+
+import ./grid { Cell, Grid, Side }
+import ./picture { Picture }
+
+// It's the base64 of a byte for the width, one for the height, and then a bit for each cell.
+pub type Snapshot = Text
+
+const header_bytes = 2
+const row_bytes = 4
+
+pub fn packed(picture: Picture) -> Snapshot {
+  claim unpacked(result) == picture
+
+  header: List<u8> = [u8(picture.width), u8(picture.height)]
+  cells = List.filled_by(
+    picture.height * row_bytes,
+    at => eight_cells(picture, at % row_bytes * 8, at / row_bytes),
+  )
+  codec.base64(header + cells)
+}
+
+fn eight_cells(picture: Picture, left: Int, y: Int) -> u8 {
+  var bits: u8 = 0
+  for bit in 0..8 {
+    cell = Cell { x: left + bit, y }
+    if picture.has(cell) and picture.at(cell) { bits |= 1 << bit }
+  }
+
+  bits
+}
+
+pub fn unpacked(snapshot: Str) -> Picture? {
+  bytes = try codec.from_base64(snapshot)
+  width = try Side.of(try bytes.get(0))
+  height = try Side.of(try bytes.get(1))
+  cells = bytes[header_bytes..]
+  if cells.size != height * row_bytes { return none }
+  Grid.filled_by(width, height, (x, y) => has_bit(cells[y * row_bytes + x / 8], x % 8))
+}
+
+fn has_bit(bits: u8, bit: Int) -> Bool { (bits >> bit) & 1 == 1 }
