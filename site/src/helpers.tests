@@ -80,3 +80,9 @@ pub fn own_names(tab: BrowserTab) -> List<Text> {
   tab.click("Close")
   names
 }
+
+// Presses a button in Pictures that closes it, such as "Start from Night owl".
+pub fn pick(tab: BrowserTab, label: Str) {
+  tab.click("Pictures")
+  tab.click(label)
+}

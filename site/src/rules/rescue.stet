@@ -26,7 +26,9 @@ pub fn rescued(text: Str, take fresh: Shelf) -> Shelf {
 pub const lenient = json.Options { allow_duplicates: true, keep_deeper_raw: true }
 
 fn entry_in(item: json.Node) -> Entry? {
-  Entry { id: id_in(item.at("id")), name: name_in(item), picture: try picture_in(item) }
+  steps =
+    (item.at("steps").as_list() else json.no_items).filter_map(step => Text(try step.as_text()))
+  Entry { id: id_in(item.at("id")), name: name_in(item), picture: try picture_in(item), steps }
 }
 
 // A huge id is taken for damage, since it could leave no room for the next.

@@ -2,26 +2,31 @@
 import json { Json }
 
 import ./picture { Picture, blank, parse, to_text }
+import ./snapshot { Snapshot }
 
 part proofs/shelf
 
 pub const fresh_picture = blank(15, 15)
 
-pub data Entry { key id: Int, name: Text, picture: Picture }
+// `steps` has the picture's earlier states, oldest first. They're kept in its entry, so that they
+// go wherever it goes, whatever becomes of its id.
+pub data Entry { key id: Int, name: Text, picture: Picture, steps: List<Snapshot> = [] }
 
 pub fn Entry.title(self) -> Str {
   if @name.is_blank() { "Untitled" } else { @name.trim() }
 }
 
-pub data SavedEntry { id: Int, name: Text, rows: List<Text> }
+pub data SavedEntry { id: Int, name: Text, rows: List<Text>, steps: List<Snapshot> = [] }
 
 pub Entry is StandIn {
   is_lossless = true
 
-  fn stand_in(self) -> SavedEntry { SavedEntry { id: @id, name: @name, rows: to_text(@picture) } }
+  fn stand_in(self) -> SavedEntry {
+    SavedEntry { id: @id, name: @name, rows: to_text(@picture), steps: @steps }
+  }
 
   fn from_stand_in(take saved: SavedEntry) -> Entry? {
-    Entry { id: saved.id, name: saved.name, picture: try parse(saved.rows) }
+    Entry { id: saved.id, name: saved.name, picture: try parse(saved.rows), steps: saved.steps }
   }
 }
 
@@ -108,6 +113,17 @@ pub fn Shelf.update(edit self, changed: Entry) {
 
   at = @entries.find_where(entry => entry.id == changed.id) else return
   @entries[at] = changed
+}
+
+pub fn Shelf.rename(edit self, id: Int, name: Str) {
+  // Only that picture's name changes, so no steps are lost.
+  claim @entries.size == old @entries.size
+  claim every at, entry in old @entries {
+    @entries[at] == if entry.id == id { Entry { ..entry, name } } else { entry }
+  }
+
+  at = @entries.find_where(entry => entry.id == id) else return
+  @entries[at].name = name
 }
 
 pub fn Shelf.remove(edit self, id: Int) {

@@ -1,6 +1,5 @@
 // The saved pictures, the one that's being worked on, and its history.
 import storage
-import extra/undo { History }
 
 import ../rules/edits { flooded, resized }
 import ../rules/grid { Cell, Side }
@@ -8,8 +7,9 @@ import ../rules/picture { Picture }
 import ../rules/puzzle { Puzzle }
 import ../rules/rescue { rescued }
 import ../rules/samples
-import ../rules/shelf { Entry, Shelf }
+import ../rules/shelf { Shelf }
 import ../rules/stroke { Stroke }
+import ../rules/timeline { Timeline }
 
 pub type Tool = pen | bucket
 
@@ -26,7 +26,7 @@ pub live open_entry = @entries[0]
 // The picture without the stroke that's under way.
 live kept = @open_entry.picture
 
-var history = History<Picture>.new(max_steps: 200)
+var history = Timeline.of(@open_entry)
 var stroke: Stroke<Bool>? = none
 
 // The picture from before it was resized, for as long as only its size has changed.
@@ -38,8 +38,11 @@ pub var is_mirrored = false
 // All that the page shows comes from this, so nothing can lag behind the picture.
 pub live current = Puzzle(@stroke?.grid else @kept)
 
-pub live can_undo = @history.can_undo()
-pub live can_redo = @history.can_redo()
+pub live can_undo = not @history.past.is_empty()
+pub live can_redo = not @history.future.is_empty()
+
+// Undo never has another picture's steps, or those of a state that has been replaced.
+tested claim @history.id == @open_entry.id and @history.now == @kept
 
 fn read_fallback() -> Shelf {
   fresh = Shelf("Time for tea", samples.teacup)
@@ -48,10 +51,10 @@ fn read_fallback() -> Shelf {
 
 fn catch_up() {
   if @saved.found is none { @fallback = read_fallback() }
-  forget_history()
+  follow_open_entry()
 }
 
-pub fn dismiss_loss() { @saved.change(it => it.loss = none) }
+pub fn dismiss_loss() { save(it => it.loss = none) }
 
 pub fn choose_tool(chosen: Tool) { @tool = chosen }
 
@@ -100,46 +103,51 @@ pub fn resize(width: Side, height: Side) {
 
 fn keep(picture: Picture) {
   if picture == @kept { return }
-  @history.record(@kept)
-  save(Entry { ..@open_entry, picture })
+  @history.record(picture)
+  save_history()
 }
-
-fn save(entry: Entry) {
-  if entry.picture != @kept { @uncropped = none }
-  @saved.change(it => it.update(entry))
-}
-
-pub fn rename(name: Str) { save(Entry { ..@open_entry, name }) }
 
 pub fn step_back() {
   end_stroke()
-  var entry = copy @open_entry
-  if @history.undo(edit entry.picture) { save(entry) }
+  if not @can_undo { return }
+  @history.undo()
+  save_history()
 }
 
 pub fn step_forward() {
   end_stroke()
-  var entry = copy @open_entry
-  if @history.redo(edit entry.picture) { save(entry) }
+  if not @can_redo { return }
+  @history.redo()
+  save_history()
 }
 
-pub fn start(name: Str, picture: Picture) {
-  forget_history()
-  @saved.change(it => it.add(name, picture))
+fn save_history() {
+  @uncropped = none
+  entry = @history.to_entry(@open_entry.name)
+  save(it => it.update(entry))
 }
 
-pub fn open(id: Int) {
-  if id != @open_entry.id { forget_history() }
-  @saved.change(it => it.open(id))
+pub fn rename(name: Str) {
+  id = @open_entry.id
+  save(it => it.rename(id, name))
 }
 
-pub fn delete(id: Int) {
-  if id == @open_entry.id { forget_history() }
-  @saved.change(it => it.remove(id))
+pub fn start(name: Str, picture: Picture) { save(it => it.add(name, picture)) }
+
+pub fn open(id: Int) { save(it => it.open(id)) }
+
+pub fn delete(id: Int) { save(it => it.remove(id)) }
+
+fn save(make_change: pure fn(edit Shelf)) {
+  // Catching up with another tab partway through mustn't cost the steps that lead to this change.
+  ours = @history
+  @saved.change(make_change)
+  @history = ours
+  follow_open_entry()
 }
 
 // Otherwise Undo, a resize or the end of a stroke would save an old picture over a different one.
-fn forget_history() {
-  (@stroke, @uncropped) = (none, none)
-  @history.clear()
+fn follow_open_entry() {
+  if @history.leads_to(@open_entry) { return }
+  (@history, @stroke, @uncropped) = (Timeline.of(@open_entry), none, none)
 }

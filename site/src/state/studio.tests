@@ -3,6 +3,8 @@ import test_tabs { open_tab, role, wait }
 
 import ../helpers { cells_in, drag, open_with, point_at, row_clues, saved_picture, verdict }
 import ../rules/helpers as rule_helpers { picture_of }
+import ../rules/shelf { Entry }
+import ../rules/snapshot { packed }
 
 with test_tabs
 
@@ -41,6 +43,7 @@ test "a change goes to its own picture, even if another tab has just started one
   tab.press("i")
 
   var expected = Shelf("Test card", picture_of("..# ##."))
+  expected.update(Entry { ..expected.entries[0], steps: [packed(picture_of("##. ..#"))] })
   expected.add("Theirs", picture_of("#. ##"))
   expect tab.stored(:unsent, "shelf") == json.encode(expected)
 }
@@ -55,7 +58,7 @@ test "resizing never carries one picture over to another that a second tab has s
   expect saved_picture(tab) == picture_of(".. #. ## ..")
 }
 
-test "neither Undo nor an unfinished stroke erases what another tab painted" {
+test "an unfinished stroke doesn't erase what another tab painted, and Undo doesn't skip it" {
   set_time_limit(120s)
   (first, second) = (open_tab("/"), open_tab("/"))
   drag(first, [(3, 0)])
@@ -64,8 +67,12 @@ test "neither Undo nor an unfinished stroke erases what another tab painted" {
   drag(second, [(7, 0)])
   wait(1s)
   first.pointer_up()
-  expect row_clues(first).starts_with("2 2 |") and first.is_disabled("Undo")
+  expect row_clues(first).starts_with("2 2 |")
   expect row_clues(second).starts_with("2 2 |")
+  first.click("Undo")
+  expect row_clues(first).starts_with("2 1 |")
+  first.click("Undo")
+  expect row_clues(first).starts_with("1 1 |") and first.is_disabled("Undo")
 }
 
 test "saved text that can't be read is reported, and the page still works" {

@@ -17,7 +17,9 @@ test "a new picture keeps the old one, and has a history of its own" {
   drag(tab, [(0, 0)])
   tab.click("Pictures")
   tab.click("Open Time for tea")
-  expect verdict(tab) == "8 cells undecided" and tab.is_disabled("Undo")
+  expect verdict(tab) == "8 cells undecided"
+  tab.click("Undo")
+  expect verdict(tab) == "16 cells undecided" and tab.is_disabled("Undo")
 }
 
 // A separate solver, which lists every way to lay out each clue, gave these grades.
