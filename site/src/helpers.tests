@@ -19,10 +19,13 @@ pub fn open_with(picture: Str) -> BrowserTab {
   tab
 }
 
+pub fn saved_text(tab: BrowserTab) -> Text {
+  tab.stored(:unsent, "shelf") else panic("nothing is saved")
+}
+
 // The open picture, as it would come back after a reload.
 pub fn saved_picture(tab: BrowserTab) -> Picture {
-  text = tab.stored(:unsent, "shelf") else panic("nothing is saved")
-  saved = json.try_decode<Shelf>(text) else panic("the shelf can't be read")
+  saved = json.try_decode<Shelf>(saved_text(tab)) else panic("the shelf can't be read")
   saved.entries[0].picture
 }
 

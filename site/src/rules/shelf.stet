@@ -126,6 +126,25 @@ pub fn Shelf.rename(edit self, id: Int, name: Str) {
   @entries[at].name = name
 }
 
+pub fn Shelf.has_steps(self) -> Bool { @entries.any(entry => not entry.steps.is_empty()) }
+
+// The oldest steps of the picture that was open longest ago are the first to go.
+pub fn Shelf.drop_steps(edit self, count: Size) {
+  // Making room costs no picture, and leaves each one its own latest steps.
+  claim @entries.size == old @entries.size
+  claim every at, entry in old @entries {
+    @entries[at] == Entry { ..entry, steps: @entries[at].steps }
+      and @entries[at].steps == entry.steps.last_items(@entries[at].steps.size)
+  }
+
+  var left = count
+  for at in reverse 0..@entries.size {
+    dropped = min(left, @entries[at].steps.size)
+    @entries[at].steps.remove_range(0, dropped)
+    left -= dropped
+  }
+}
+
 pub fn Shelf.remove(edit self, id: Int) {
   // Deleting one picture loses no other.
   claim every entry in old @entries { entry.id == id or @entries.has(entry) }

@@ -14,6 +14,22 @@ test "the picture that was opened last comes first, and the shelf is never empty
   expect titles(shelf) == "Untitled"
 }
 
+fn steps_after_dropping(count: Size) -> Text {
+  var shelf = Shelf("Ant", fresh_picture)
+  shelf.update(Entry { ..shelf.entries[0], steps: ["a", "b"] })
+  shelf.add("Bee", fresh_picture)
+  shelf.update(Entry { ..shelf.entries[0], steps: ["x", "y"] })
+  shelf.drop_steps(count)
+  shelf.entries.map(entry => entry.steps.join("")).join("|")
+}
+
+test steps_after_dropping {
+  0 => "xy|ab"
+  1 => "xy|b"
+  3 => "y|"
+  9 => "|"
+}
+
 fn is_readable(ids: [Int], next_id: Int) -> Bool {
   entries = ids.map(id => `{"name":"","rows":["#.","##"],"id":` + "{id}}").join(",")
   json.try_decode<Shelf>(`{"entries":[` + entries + `],"next_id":` + "{next_id}}") is not none

@@ -142,8 +142,22 @@ fn save(make_change: pure fn(edit Shelf)) {
   // Catching up with another tab partway through mustn't cost the steps that lead to this change.
   ours = @history
   @saved.change(make_change)
+  if @saved.has_failed { make_room() }
   @history = ours
   follow_open_entry()
+}
+
+// Saved steps give way to pictures. Each try writes the whole shelf, so it drops twice as many.
+fn make_room() {
+  whole = @saved.value
+  var count = 1
+  while @saved.has_failed and @saved.value.has_steps() {
+    @saved.change(it => it.drop_steps(count))
+    count *= 2
+  }
+
+  // If that didn't help, the steps wait with the change for a save that works.
+  if @saved.has_failed { @saved.change(it => it = whole) }
 }
 
 // Otherwise Undo, a resize or the end of a stroke would save an old picture over a different one.

@@ -2,7 +2,9 @@
 import random
 import test_tabs { BrowserTab, open_tab, role, wait }
 
-import ../helpers { cells_in, choose_tool, drag, open_with, own_names, pick, saved_picture }
+import ../helpers {
+  cells_in, choose_tool, drag, open_with, own_names, pick, saved_picture, saved_text,
+}
 import ../rules/picture { Picture }
 import ../rules/samples
 import ../rules/snapshot { packed }
@@ -99,10 +101,6 @@ test "renaming a picture or deleting another, in either tab, takes no step from 
   expect ink(tab) == "24,0"
   press_times(tab, "ctrl+z", 24)
   expect ink(tab) == "0,0" and tab.is_disabled("Undo")
-}
-
-fn saved_text(tab: BrowserTab) -> Text {
-  tab.stored(:unsent, "shelf") else panic("nothing is saved")
 }
 
 test "a rename keeps the steps that its tab hasn't heard of" {

@@ -1,0 +1,54 @@
+// Where storage is short, saved steps give way to pictures.
+import json
+import test_tabs { BrowserTab, open_tab }
+
+import ../helpers { cells_in, own_names, pick, saved_text }
+import ../rules/shelf { Shelf }
+
+with test_tabs
+
+const full_warning = "Your changes couldn't be saved on this device."
+
+// Chromium has room for this many characters of keys and values.
+const quota = 5 * 1024 * 1024
+
+fn step_counts(tab: BrowserTab) -> List<Size> {
+  json.decode<Shelf>(saved_text(tab)).entries.map(entry => entry.steps.size)
+}
+
+// The teacup has 20 steps, and the owl, which is open, has 5.
+fn open_with_steps() -> BrowserTab {
+  tab = open_tab("/")
+  for _ in 0..20 { tab.press_in("Your picture", "d") }
+  pick(tab, "Start from Night owl")
+  for _ in 0..5 { tab.press_in("Your picture", "d") }
+  tab
+}
+
+test "with storage nearly full, the oldest picture's steps make room for a new picture" {
+  set_time_limit(120s)
+  tab = open_with_steps()
+
+  // Asking about the layout moves the test to Chromium, which has a real limit.
+  _ = tab.bounding_box("Your picture")
+  tab.store(:local, "ballast", "x".repeat(quota - saved_text(tab).size - 250))
+  tab.click("New")
+  expect not tab.is_visible(full_warning)
+  [0, 5, teacup_steps] = step_counts(tab) else panic("the owl should keep its steps")
+  expect 10 < teacup_steps < 20
+  tab.reload()
+  expect own_names(tab) == ["Untitled", "Night owl", "Time for tea"]
+}
+
+test "if nothing can be saved, the page says so, Undo still works, and no steps are lost" {
+  tab = open_with_steps()
+  before = cells_in(tab, ".surface .ink")
+  tab.set_storage_full(true)
+  tab.press("i")
+  expect tab.is_visible(full_warning)
+  tab.click("Undo")
+  expect cells_in(tab, ".surface .ink") == before
+  tab.set_storage_full(false)
+  tab.click("Redo")
+  expect not tab.is_visible(full_warning) and step_counts(tab) == [6, 20]
+}
