@@ -30,6 +30,23 @@ pub Entry is StandIn {
   }
 }
 
+// What a backup keeps of an entry.
+pub data Work { name: Text, picture: Picture }
+
+pub fn Entry.work(self) -> Work { Work { name: @name, picture: @picture } }
+
+pub data SavedWork { name: Text, rows: List<Text> }
+
+pub Work is StandIn {
+  is_lossless = true
+
+  fn stand_in(self) -> SavedWork { SavedWork { name: @name, rows: to_text(@picture) } }
+
+  fn from_stand_in(take saved: SavedWork) -> Work? {
+    Work { name: saved.name, picture: try parse(saved.rows) }
+  }
+}
+
 // How many pictures in some damaged text couldn't be read. It's total if none could.
 pub data Loss { count: Int, is_total: Bool }
 
@@ -87,6 +104,38 @@ pub fn Shelf.add(edit self, name: Str, picture: Picture) {
 
   @entries.insert(0, Entry { id: @next_id, name, picture })
   @next_id += 1
+}
+
+fn is_among(work: Work, entries: [Entry]) -> Bool {
+  entries.any(entry => entry.name == work.name and entry.picture == work.picture)
+}
+
+// Adds a backup's pictures, and returns how many were new.
+pub fn Shelf.restore(edit self, works: [Work]) -> Int {
+  // No picture is changed, moved or removed, so the open one stays open.
+  claim @entries.size == old @entries.size + result
+  claim @entries[..old @entries.size] == old @entries
+
+  // Just those that weren't here before follow them, in order, with no steps.
+  spec missing = works.filter(work => not is_among(work, old @entries))
+  claim result == missing.size
+  claim every at, work in missing {
+    @entries[old @entries.size + at]
+      == Entry { id: @entries[old @entries.size + at].id, name: work.name, picture: work.picture }
+  }
+
+  // Whether it was added or skipped, every picture is here exactly as it was saved.
+  claim every work in works {
+    any entry in @entries { entry.name == work.name and entry.picture == work.picture }
+  }
+
+  added = works.filter(work => not is_among(work, @entries))
+  for work in added {
+    @entries.push(Entry { id: @next_id, name: work.name, picture: work.picture })
+    @next_id += 1
+  }
+
+  added.size
 }
 
 spec fn others(entries: [Entry], id: Int) -> [Entry] { entries.filter(entry => entry.id != id) }

@@ -7,7 +7,7 @@ import ../rules/picture { Picture }
 import ../rules/puzzle { Puzzle }
 import ../rules/rescue { rescued }
 import ../rules/samples
-import ../rules/shelf { Shelf }
+import ../rules/shelf { Shelf, Work }
 import ../rules/stroke { Stroke }
 import ../rules/timeline { Timeline }
 
@@ -138,13 +138,17 @@ pub fn open(id: Int) { save(it => it.open(id)) }
 
 pub fn delete(id: Int) { save(it => it.remove(id)) }
 
-fn save(make_change: pure fn(edit Shelf)) {
+// Returns how many of them were new.
+pub fn restore(works: [Work]) -> Int { save(it => it.restore(works)) }
+
+fn save<R: Owned>(make_change: pure fn(edit Shelf) -> R) -> R {
   // Catching up with another tab partway through mustn't cost the steps that lead to this change.
   ours = @history
-  @saved.change(make_change)
+  outcome = @saved.change(make_change)
   if @saved.has_failed { make_room() }
   @history = ours
   follow_open_entry()
+  outcome
 }
 
 // Saved steps give way to pictures. Each try writes the whole shelf, so it drops twice as many.

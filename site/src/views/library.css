@@ -1,5 +1,7 @@
 .library { width: min(46rem, 100vw - 1.5rem); max-width: none }
 .library h2 { margin-bottom: 0; font-size: 1.3rem }
+.backup { margin-top: 0.5rem }
+.backup p { margin: 0; font-weight: 600 }
 
 .tiles {
   display: grid;

@@ -1,11 +1,13 @@
 // The dialog that lists someone's own pictures, and the samples to start from.
 import icons { Icon }
+import uploads { FileButton }
 import widgets/dialog { Dialog }
 
 import ../rules/picture { Picture }
 import ../rules/puzzle { Puzzle }
 import ../rules/samples
 import ../rules/shelf { Entry, fresh_picture }
+import ../state/backups { Tally }
 import ../state/studio
 import ./board { Thumbnail }
 import ./verdict { Grade }
@@ -43,6 +45,7 @@ view Library(on.choose, on.close) {
         <Icon name={icons.x}/>
       </button>
     </div>
+    <BackupButtons/>
     <ul class="tiles own" tabindex="-1">
       for entry in studio.entries {
         <li class.current={entry.id == studio.open_entry.id}>
@@ -81,8 +84,34 @@ view Library(on.choose, on.close) {
         </li>
       }
     </ul>
-    <small class="muted">"Pictures are saved as you paint, in this browser only."</small>
+    <small class="muted">
+      "Pictures are saved as you paint, in this browser only. Save a backup to keep a copy."
+    </small>
   </Dialog>
+}
+
+view BackupButtons() {
+  var report = ""
+
+  action open(file: File) {
+    queue if running
+
+    @report = ""
+    @report = describe(await backups.open(file))
+  }
+
+  <div class="row backup">
+    <button on.click={backups.save()}><Icon name={icons.download}/>"Save a backup"</button>
+    <FileButton multiple={false} on.files={for file in value { open(file) }}>
+      <Icon name={icons.folder_open}/>"Open a backup"
+    </FileButton>
+    <p role="status">{@report}</p>
+  </div>
+}
+
+fn describe(outcome: Tally?) -> Text {
+  tally = outcome else return "That file isn't a Picture Logic backup. Nothing has changed."
+  "{tally.added} added, {tally.skipped} skipped as already here, {tally.unreadable} couldn't be read."
 }
 
 fn ask_to_delete(entry: Entry) {

@@ -1,10 +1,18 @@
 // Warns of pictures that couldn't be read.
 import ../rules/shelf { Loss }
+import ../state/backups
 import ../state/studio
 
 pub view Warnings() {
   if studio.loss is some(loss) {
     <Warning text={describe(loss)} on.dismiss={studio.dismiss_loss()}/>
+  }
+  if backups.unreadable > 0 {
+    pictures = backups.unreadable.with_noun("picture", "pictures")
+    <Warning
+      text="{pictures} couldn't be read from the backup."
+      on.dismiss={backups.dismiss_warning()}
+    />
   }
 }
 

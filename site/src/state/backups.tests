@@ -1,0 +1,67 @@
+import test_tabs { BrowserTab, becomes_true, css, open_tab, role, wait }
+
+import ../helpers { cells_in, drag, own_names, pick, saved_text }
+
+with test_tabs
+
+// Returns what the page says about it. Pictures has to be open.
+fn open_backup(tab: BrowserTab, contents: [u8]) -> Text {
+  tab.add_file("chosen", "application/octet-stream", contents)
+  tab.type("Open a backup", "chosen")
+  report = css(".backup [role=status]")
+  expect becomes_true(20s, () => not tab.texts(report).join("").is_empty())
+  tab.texts(report).join("")
+}
+
+fn delete(tab: BrowserTab, name: Str) {
+  tab.click("Delete {name}")
+  tab.click("Delete")
+}
+
+test "a backup adds what was deleted or changed since, once, and other files change nothing" {
+  set_time_limit(120s)
+  tab = open_tab("/")
+  for name in ["Night owl", "Spare key", "With love"] { pick(tab, "Start from {name}") }
+  heart = cells_in(tab, ".surface .ink")
+  tab.click("Pictures")
+  delete(tab, "Time for tea")
+  tab.click("Save a backup")
+  expect becomes_true(20s, () => tab.downloads().size == 1)
+  file = tab.downloads()[0]
+  expect file.name == "picture-logic-backup.json"
+  delete(tab, "Spare key")
+  tab.click("Close")
+  wait(1s)
+  drag(tab, [(0, 0)])
+
+  tab.click("Pictures")
+  expect open_backup(tab, file.body) == "2 added, 1 skipped as already here, 0 couldn't be read."
+  expect tab.texts(css(".own .name")) == ["With love", "Night owl", "With love", "Spare key"]
+  restored = saved_text(tab)
+  expect open_backup(tab, file.body) == "0 added, 3 skipped as already here, 0 couldn't be read."
+  for other in [concat([[0x89], "PNG\r\n"]), List<u8>(), concat([`{"pictures":[]}`])] {
+    expect open_backup(tab, other) == "That file isn't a Picture Logic backup. Nothing has changed."
+  }
+
+  tab.click("Close")
+  expect saved_text(tab) == restored and cells_in(tab, ".surface .ink") == "0,0 {heart}"
+  tab.click("Undo")
+  expect cells_in(tab, ".surface .ink") == heart and not tab.is_visible(role(:alert))
+}
+
+test "a damaged picture in a backup doesn't hide the rest, and is warned of until that's dismissed" {
+  tab = open_tab("/")
+  tab.click("Pictures")
+  text = `{"kind":"Picture Logic backup","pictures":[{"name":"A","rows":["#.",".."]},`
+    + `{"name":"B","rows":["##","."]},{"name":"C","rows":["##","#."]}]}`
+  expect open_backup(tab, text) == "2 added, 0 skipped as already here, 1 couldn't be read."
+  expect tab.texts(css(".own .name")) == ["Time for tea", "A", "C"]
+  tab.click("Open C")
+  tab.press_in("Your picture", "i")
+  expect cells_in(tab, ".surface .ink") == "1,1"
+  expect tab.texts(role(:alert)) == ["1 picture couldn't be read from the backup."]
+  tab.click("Dismiss")
+  expect not tab.is_visible(role(:alert))
+  tab.reload()
+  expect own_names(tab) == ["C", "Time for tea", "A"]
+}
