@@ -94,6 +94,24 @@ pub fn column_labels(clue: Clue, x: Int) -> List<Label> {
   labels
 }
 
+// A box round each number, in line with its row or column, so that "1 8" can't be read as "18".
+pub fn clue_boxes(clues: Clues) -> Text {
+  var path = ""
+  for y, clue in clues.rows {
+    for label in row_labels(clue, y) { path.add(box(label, number_width(label.number), cell_size)) }
+  }
+
+  for x, clue in clues.columns {
+    for label in column_labels(clue, x) { path.add(box(label, cell_size, number_height)) }
+  }
+
+  path
+}
+
+fn box(label: Label, width: Int, height: Int) -> Text {
+  "M{label.x - width / 2} {label.y - height / 2} h{width}v{height}h-{width}z"
+}
+
 pub fn middle(index: Int) -> Int { index * cell_size + cell_size / 2 }
 
 pub fn squares(cells: [Cell]) -> Text { at_each(cells, "h{cell_size}v{cell_size}h-{cell_size}z") }

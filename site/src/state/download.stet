@@ -1,7 +1,7 @@
 // Saves the puzzle or its answer as a PNG, to place in a newsletter's own layout.
 import browser
 
-import ../rules/drawing { Frame, Label, column_labels, grid_lines, row_labels, squares }
+import ../rules/drawing { Frame, Label, clue_boxes, column_labels, grid_lines, row_labels, squares }
 import ../rules/grid { Cell }
 import ../rules/picture { Clues }
 import ../rules/puzzle { Puzzle }
@@ -39,6 +39,7 @@ fn drawn(clues: Clues, ink: [Cell]) -> OffscreenCanvas {
 
   pen.fill_style = "black"
   pen.fill(Path2D(squares(ink)))
+  rule(pen, clue_boxes(clues), "#999", 0.5)
   write_clues(pen, clues)
   rule(pen, grid_lines(clues, 1), "#777", 0.5)
   rule(pen, grid_lines(clues, 5), "#333", 1.0)

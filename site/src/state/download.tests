@@ -67,10 +67,16 @@ const tall = Example {
   columns: "1 ".repeat(13) + "| 25",
 }
 
-test "both PNGs have the clues, the puzzle's grid is empty, and the answer's has the picture" {
+const one_eight = Example {
+  picture: "#.########............... ##################.......",
+  rows: "1 8 | 18",
+  columns: "2 | 1 | " + "2 | ".repeat(8) + "1 | ".repeat(8) + "0 | ".repeat(6) + "0",
+}
+
+test "both PNGs have boxed clues, the puzzle's grid is empty, and the answer's has the picture" {
   set_time_limit(5m)
   numbers = learn_numbers()
-  for example in [lopsided, draft, wide, tall] {
+  for example in [lopsided, draft, wide, tall, one_eight] {
     tab = open_with(example.picture)
     question = downloaded(tab, "Puzzle PNG", "nonogram-puzzle{example.suffix}.png")
     answer = downloaded(tab, "Answer PNG", "nonogram-answer{example.suffix}.png")

@@ -7,11 +7,8 @@ const cell_pixels = 80
 // A heavy line covers this many pixels on each side of a cell's edge.
 const line_reach = 2
 
-// The digits of one number are closer than this, and two numbers in a row aren't.
-const number_gap = 12
-
 // `cells` has "#" for a black cell, "." for a white one and "?" for any other, with a space between
-// rows. Each clue has the picture of each of its numbers.
+// rows. Each clue has the picture of the number in each of its boxes.
 pub data Scan { cells: Text, rows: List<List<Bitmap>>, columns: List<List<Bitmap>> }
 
 pub fn scan(figure: Bitmap) -> Scan {
@@ -20,7 +17,9 @@ pub fn scan(figure: Bitmap) -> Scan {
   (left, top) =
     (inked_columns(figure.row(bottom - 1)).start, inked_rows(figure.column(right - 1)).start)
   (width, height) = (cells_across(right - left), cells_across(bottom - top))
-  if not figure.cropped(0, 0, left + line_reach, top).is_all(white) {
+
+  // The edge of the first column's boxes takes the corner's last pixel.
+  if not figure.cropped(0, 0, left + line_reach - 1, top).is_all(white) {
     panic("there's ink in the corner")
   }
 
@@ -46,13 +45,42 @@ fn cell_at(figure: Bitmap, left: Int, top: Int) -> Text {
 }
 
 fn numbers_across(strip: Bitmap) -> List<Bitmap> {
-  spans(strip.width, number_gap, x => strip.column(x))
-    .map(span => trimmed(strip.cropped(span.start, 0, span.size(), strip.height)))
+  boxes(strip.width, x => strip.column(x))
+    .map(span => number_in(strip.cropped(span.start, 0, span.size(), strip.height)))
 }
 
 fn numbers_down(strip: Bitmap) -> List<Bitmap> {
-  spans(strip.height, 1, y => strip.row(y))
-    .map(span => trimmed(strip.cropped(0, span.start, strip.width, span.size())))
+  boxes(strip.height, y => strip.row(y))
+    .map(span => number_in(strip.cropped(0, span.start, strip.width, span.size())))
+}
+
+fn is_light_rule(line: Bitmap) -> Bool { line.grays.all(gray => 127 < gray < white) }
+
+// The stretches from each rule across a strip to the next, with a line of each.
+fn boxes(count: Int, line: fn(Int) -> Bitmap) -> List<Span> {
+  var found = List<Span>(), last_rule: Int? = none
+  for at in 0..count {
+    seen = line(at)
+    if is_light_rule(seen) {
+      if last_rule is some(start) and at - start > 1 { found.push(Span { start, end: at + 1 }) }
+      last_rule = at
+    } else if last_rule is none and seen.grays.has(black) {
+      panic("a number has no box")
+    }
+  }
+
+  found
+}
+
+fn number_in(box: Bitmap) -> Bitmap {
+  inside = box.cropped(1, 1, box.width - 2, box.height - 2)
+  if not edges(box).all(is_light_rule) { panic("a box isn't closed") }
+  if not edges(inside).all(edge => edge.is_all(white)) { panic("a number touches its box") }
+  trimmed(inside)
+}
+
+fn edges(part: Bitmap) -> List<Bitmap> {
+  [part.row(0), part.row(part.height - 1), part.column(0), part.column(part.width - 1)]
 }
 
 fn trimmed(part: Bitmap) -> Bitmap {

@@ -18,6 +18,19 @@ test "the puzzle's sheet has the clues and gives nothing away, and the answer's 
   tab.click("Print puzzle and answer")
 }
 
+test "on both sheets, 1 8 is two boxes and 18 is one" {
+  tab = open_with("#.########............... ##################.......")
+  tab.click("Print")
+  for sheet in [".preview .puzzle-sheet", ".preview .answer-sheet"] {
+    expect row_clues(tab, board: sheet) == "1 8 | 18"
+    boxes = tab.attribute(css("{sheet} .clue-boxes"), "d") else panic("that isn't a path")
+    first_row = "M-27 0 h12v20h-12z" + "M-15 0 h12v20h-12z"
+    second_row = "M-21 20 h18v20h-18z"
+    columns = List.filled_by(25, x => "M{20 * x} -16 h20v13h-20z").join("")
+    expect boxes == first_row + second_row + columns
+  }
+}
+
 test "a puzzle that isn't ready is printed as a draft, with no grade" {
   tab = open_tab("/")
   tab.click("Print")

@@ -1,5 +1,5 @@
 // The sheets of paper. The preview and the printout are both drawn by this view.
-import ../rules/drawing { Frame }
+import ../rules/drawing { Frame, clue_boxes }
 import ../rules/puzzle { Puzzle }
 import ../state/print_setup
 import ../state/studio
@@ -66,6 +66,7 @@ view Figure(puzzle: Puzzle, shows_answer: Bool) {
       role="img"
       aria-label={if shows_answer { "The answer" } else { "The puzzle" }}
     >
+      <path class="clue-boxes" d={clue_boxes(puzzle.clues)}/>
       <ClueNumbers clues={puzzle.clues}/>
       if shows_answer { <Ink cells={puzzle.picture.cells_with(true)}/> }
       <GridLines clues={puzzle.clues}/>
