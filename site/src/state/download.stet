@@ -9,35 +9,49 @@ import ../rules/puzzle { Puzzle }
 // A cell is then 80 pixels wide, which is about 7 mm at 300 dots to the inch.
 const scale = 4
 
+// "Draft" has a band of its own along the top, since the corner between the clues can be tiny.
+const draft_band = 24
+
 pub type Figure = puzzle | answer
 
 pub fn save_picture(puzzle: Puzzle, figure: Figure) {
   // Both figures are drawn from the picture's own clues, and only the answer from any of its cells.
-  claim before drawn(clues, _) { clues.describe(puzzle.picture) }
-  claim before drawn(_, inked) {
+  claim before drawn(clues, _, _) { clues.describe(puzzle.picture) }
+  claim before drawn(_, inked, _) {
     every cell: Cell {
       inked.has(cell) == (figure == :answer and puzzle.picture.holds(cell, true))
     }
   }
 
+  // Both are marked as drafts just when the puzzle isn't ready.
+  claim before drawn(_, _, is_marked) { is_marked == (puzzle.verdict() is not :ready(_)) }
+
+  is_draft = puzzle.verdict() is not :ready(_)
   ink = if figure == :answer { puzzle.picture.cells_with(true) } else { [] }
-  blob = await drawn(puzzle.clues, ink).convert_to_blob(type: "image/png")
+  blob = await drawn(puzzle.clues, ink, is_draft).convert_to_blob(type: "image/png")
   bytes = (await blob.array_buffer()).list()
-  suffix = if puzzle.verdict() is :ready(_) { "" } else { "-draft" }
+  suffix = if is_draft { "-draft" } else { "" }
   Files.download(Files.from_bytes("nonogram-{figure.name}{suffix}.png", "image/png", bytes))
 }
 
 // It isn't given the picture, so it can't give the answer away.
-fn drawn(clues: Clues, ink: [Cell]) -> OffscreenCanvas {
+fn drawn(clues: Clues, ink: [Cell], is_draft: Bool) -> OffscreenCanvas {
   frame = Frame.snug(clues)
-  canvas = OffscreenCanvas(frame.width * scale, frame.height * scale)
+  band = if is_draft { draft_band } else { 0 }
+  canvas = OffscreenCanvas(frame.width * scale, (band + frame.height) * scale)
   pen = canvas.get_context("2d") else panic("a new canvas has a 2D context")
   pen.fill_style = "white"
   pen.fill_rect(0, 0, canvas.width, canvas.height)
   pen.scale(scale, scale)
-  pen.translate(-frame.left, -frame.top)
-
   pen.fill_style = "black"
+  pen.text_align = :center
+  pen.text_baseline = :middle
+  if is_draft {
+    pen.font = "700 16px sans-serif"
+    pen.fill_text("Draft", frame.width / 2, band / 2)
+  }
+
+  pen.translate(-frame.left, band - frame.top)
   pen.fill(Path2D(squares(ink)))
   rule(pen, clue_boxes(clues), "#999", 0.5)
   write_clues(pen, clues)
@@ -49,8 +63,6 @@ fn drawn(clues: Clues, ink: [Cell]) -> OffscreenCanvas {
 fn write_clues(pen: OffscreenCanvasRenderingContext2D, clues: Clues) {
   pen.font = "600 11.5px sans-serif"
   pen.letter_spacing = "-0.45px"
-  pen.text_align = :center
-  pen.text_baseline = :middle
   for y, clue in clues.rows { write(pen, row_labels(clue, y)) }
   for x, clue in clues.columns { write(pen, column_labels(clue, x)) }
 }

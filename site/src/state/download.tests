@@ -1,6 +1,6 @@
-import test_tabs { BrowserTab, becomes_true }
+import test_tabs { BrowserTab, becomes_true, open_tab }
 
-import ../helpers { open_with }
+import ../helpers { open_with, pick }
 import ./bitmap { Bitmap }
 import ./scanner { Scan, count_holes, scan }
 
@@ -83,8 +83,24 @@ test "both PNGs have boxed clues, the puzzle's grid is empty, and the answer's h
     expect question.cells == example.picture.replace("#", ".")
     expect answer.cells == example.picture
     for figure in [question, answer] {
+      expect (figure.mark is none) == example.suffix.is_empty()
       expect read(figure.rows, numbers) == example.rows
       expect read(figure.columns, numbers) == example.columns
     }
+  }
+}
+
+test "a draft's PNGs are marked, however small it is, and a ready puzzle's aren't" {
+  set_time_limit(5m)
+  (button, file) = each(("Puzzle PNG", "nonogram-puzzle"), ("Answer PNG", "nonogram-answer"))
+  tab = open_tab("/")
+  mark = downloaded(tab, button, "{file}-draft.png").mark else panic("the teacup has no mark")
+
+  // The holes are those of the D and the a.
+  expect count_holes(mark) == 2 and mark.width > 2 * mark.height
+  pick(tab, "Start from With love")
+  expect downloaded(tab, button, "{file}.png").mark is none
+  for smallest in ["#. .#", ".. .."] {
+    expect downloaded(open_with(smallest), button, "{file}-draft.png").mark == mark
   }
 }

@@ -7,11 +7,26 @@ const cell_pixels = 80
 // A heavy line covers this many pixels on each side of a cell's edge.
 const line_reach = 2
 
-// `cells` has "#" for a black cell, "." for a white one and "?" for any other, with a space between
-// rows. Each clue has the picture of the number in each of its boxes.
-pub data Scan { cells: Text, rows: List<List<Bitmap>>, columns: List<List<Bitmap>> }
+// The clues are closer than this to the grid, and a mark isn't to the clues.
+const mark_gap = 20
 
-pub fn scan(figure: Bitmap) -> Scan {
+// `cells` has "#" for a black cell, "." for a white one and "?" for any other, with a space between
+// rows. Each clue has the picture of the number in each of its boxes. `mark` is whatever stands
+// above them all.
+pub data Scan { cells: Text, rows: List<List<Bitmap>>, columns: List<List<Bitmap>>, mark: Bitmap? }
+
+pub fn scan(image: Bitmap) -> Scan {
+  match spans(image.height, mark_gap, y => image.row(y)) {
+    [_] => scan_board(image)
+    [mark, _] => Scan {
+      ..scan_board(image.cropped(0, mark.end, image.width, image.height - mark.end)),
+      mark: clear_of_edges(image.cropped(0, 0, image.width, mark.end + 1)),
+    }
+    else => panic("there's more than a board and a mark")
+  }
+}
+
+fn scan_board(figure: Bitmap) -> Scan {
   // The grid's border is the last thing on the right and at the foot.
   (right, bottom) = (inked_columns(figure).end, inked_rows(figure).end)
   (left, top) =
@@ -29,6 +44,7 @@ pub fn scan(figure: Bitmap) -> Scan {
     cells: ys.map(y => xs.map(x => cell_at(figure, x, y)).join("")).join(" "),
     rows: ys.map(y => numbers_across(figure.cropped(0, y, left, cell_pixels))),
     columns: xs.map(x => numbers_down(figure.cropped(x, 0, cell_pixels, top))),
+    mark: none,
   }
 }
 
@@ -73,10 +89,13 @@ fn boxes(count: Int, line: fn(Int) -> Bitmap) -> List<Span> {
 }
 
 fn number_in(box: Bitmap) -> Bitmap {
-  inside = box.cropped(1, 1, box.width - 2, box.height - 2)
   if not edges(box).all(is_light_rule) { panic("a box isn't closed") }
-  if not edges(inside).all(edge => edge.is_all(white)) { panic("a number touches its box") }
-  trimmed(inside)
+  clear_of_edges(box.cropped(1, 1, box.width - 2, box.height - 2))
+}
+
+fn clear_of_edges(part: Bitmap) -> Bitmap {
+  if not edges(part).all(edge => edge.is_all(white)) { panic("some writing doesn't fit") }
+  trimmed(part)
 }
 
 fn edges(part: Bitmap) -> List<Bitmap> {
