@@ -82,6 +82,7 @@ html { scrollbar-gutter: stable }
   border-bottom: 1px solid var(--border);
 
   .divider { height: 1.25rem; margin-inline: 0.2rem; border-inline-start: 1px solid var(--border) }
+  .plain-view { margin: 0 0.5rem; white-space: nowrap }
   .size { display: flex; align-items: center; gap: 0.35rem; margin-inline-start: auto }
   [aria-pressed="true"] { background: var(--primary); color: var(--primary-foreground) }
 

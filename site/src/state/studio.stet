@@ -34,6 +34,7 @@ var uncropped: Picture? = none
 
 pub var tool = Tool.pen
 pub var is_mirrored = false
+pub var is_plain_view = false
 
 // All that the page shows comes from this, so nothing can lag behind the picture.
 pub live current = Puzzle(@stroke?.grid else @kept)
@@ -59,6 +60,8 @@ pub fn dismiss_loss() { save(it => it.loss = none) }
 pub fn choose_tool(chosen: Tool) { @tool = chosen }
 
 pub fn toggle_mirror() { @is_mirrored = not @is_mirrored }
+
+pub fn set_plain_view(is_on: Bool) { @is_plain_view = is_on }
 
 // A stroke that begins on a filled cell erases. Nothing is saved until it ends.
 pub fn begin_stroke(cell: Cell, always_erases: Bool) {

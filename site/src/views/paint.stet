@@ -26,10 +26,10 @@ pub view PaintScreen(on.print, on.try_it) {
       >
         <ClueNumbers clues={studio.current.clues}/>
         <Ink cells={studio.current.picture.cells_with(true)}/>
-        <Shading cells={adviser.shaded}/>
+        if not studio.is_plain_view { <Shading cells={adviser.shaded}/> }
         <path class="would-settle" d={squares(adviser.would_settle)}/>
         <GridLines clues={studio.current.clues}/>
-        <Pins/>
+        if not studio.is_plain_view { <Pins/> }
       </Surface>
       <footer>
         match studio.tool {

@@ -1,4 +1,4 @@
-import test_tabs { css, open_tab, wait }
+import test_tabs { becomes_true, css, open_tab, wait }
 
 import ../helpers { cells_in, column_clues, drag, point_at, row_clues, verdict }
 
@@ -116,4 +116,28 @@ test "the right button only erases" {
   }
 
   expect cells_in(tab, ".surface .ink").starts_with("8,0 3,1 ")
+}
+
+test "Plain view hides just Paint's hatching and pins, until a reload" {
+  set_time_limit(120s)
+  tab = open_tab("/")
+  expect becomes_true(20s, () => tab.count(css(".pin")) == 5) and not tab.is_checked("Plain view")
+  tab.click("Plain view")
+  expect tab.count(css(".shading, .pin")) == 0
+  expect verdict(tab) == "16 cells undecided" and tab.count(css(".offer")) == 5
+  tab.click("Print")
+  expect tab.texts(css(".preview .byline strong")) == List.filled(2, "Draft: 16 cells undecided")
+  tab.click("Watch it solve")
+  expect becomes_true(20s, () => tab.count(css(".shading")) == 1)
+
+  tab.click("Paint")
+  drag(tab, [(3, 0)])
+  expect verdict(tab) == "8 cells undecided"
+  expect becomes_true(20s, () => tab.count(css(".offer"), showing: "Settles all") > 0)
+  expect tab.count(css(".shading, .pin")) == 0
+  tab.press_in("Plain view", "ctrl+z")
+  expect verdict(tab) == "16 cells undecided"
+
+  if each(false, true) { tab.reload() } else { tab.click("Plain view") }
+  expect not tab.is_checked("Plain view") and tab.count(css(".shading")) == 1
 }

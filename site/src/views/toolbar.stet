@@ -31,6 +31,15 @@ pub view Toolbar() {
         </MenuItem>
       }
     </Menu>
+    <label class="plain-view">
+      <input
+        type="checkbox"
+        role="switch"
+        checked={studio.is_plain_view}
+        on.change={studio.set_plain_view(checked)}
+      />
+      "Plain view"
+    </label>
     <input
       class="name"
       aria-label="Picture's name"
