@@ -39,6 +39,10 @@ h1, h2 { font-family: var(--font-heading) }
   [role="tab"] { font-size: 1rem }
 }
 
+/* A board leaves room for the warnings above it. */
+.app:has(> .alert) .desk { --warnings-height: 3rem }
+.app:has(> .alert + .alert) .desk { --warnings-height: 6rem }
+
 [role="tabpanel"] { margin: 0; padding: 0 }
 
 .screen {

@@ -1,6 +1,6 @@
-import test_tabs { css, open_tab, wait }
+import test_tabs { BrowserTab, css, open_tab, wait }
 
-import ./helpers { cells_in, column_clues, open_with, row_clues, verdict }
+import ./helpers { cells_in, column_clues, open_with, point_at, row_clues, saved_text, verdict }
 
 with test_tabs
 
@@ -15,16 +15,59 @@ test "the page opens on a teacup whose steam is undecided" {
   expect tab.is_visible("209 of 225 cells settled in 3 rounds")
 }
 
+const odd_row = "#.".repeat(12) + "# "
+const checkerboard = (odd_row + ".#".repeat(12) + ". ").repeat(12) + odd_row
+
 test "every screen fits a phone, with the largest picture and the longest clues" {
   set_time_limit(120s)
-  (odd, even) = ("#.".repeat(12) + "# ", ".#".repeat(12) + ". ")
-  tab = open_with((odd + even).repeat(12) + odd)
+  tab = open_with(checkerboard)
   tab.resize(360, 740)
   for name in ["Paint", "Watch it solve", "Try it", "Print", "Pictures"] {
     tab.click(name)
     wait(1s)
     expect not tab.overflows_horizontally(css("html"))
   }
+}
+
+fn expect_board_in_view(tab: BrowserTab) {
+  for screen in ["Paint", "Watch it solve", "Try it"] {
+    tab.click(screen)
+    wait(1s)
+    for box in tab.bounding_boxes(css(".masthead, .desk .board, .desk .bare, .desk .clue")) {
+      expect box.x >= 0.0 and box.x + box.width <= 1366.0
+      expect box.y >= 0.0 and box.y + box.height <= 680.0
+    }
+  }
+}
+
+test "the largest grid and all its clues fit a laptop's window, even under a warning" {
+  set_time_limit(120s)
+  tab = open_with(each(checkerboard, checkerboard.replace("#", ".")))
+  tab.resize(1366, 680)
+  expect_board_in_view(tab)
+  expect tab.bounding_box(css(".desk .bare")).height >= 25.0 * 15.0
+
+  tab.store(:unsent, "shelf", saved_text(tab).replace("}]}", "},null]}"))
+  tab.reload()
+  expect tab.is_visible("Dismiss")
+  expect_board_in_view(tab)
+}
+
+test "the grid stays put while a stroke makes the longest clues" {
+  set_time_limit(120s)
+  tab = open_with(checkerboard.replace("#", "."))
+  tab.resize(1366, 680)
+  before = tab.bounding_box(css(".desk .bare"))
+  for at in 0..25 by 2 {
+    point_at(tab, 0, at)
+    tab.pointer_down()
+    point_at(tab, at, 0)
+    expect tab.bounding_box(css(".desk .bare")) == before
+    tab.pointer_up()
+  }
+
+  longest = "1 ".repeat(13) + "|"
+  expect row_clues(tab).starts_with(longest) and column_clues(tab).starts_with(longest)
 }
 
 test "no run of clicks and keys breaks the page" {

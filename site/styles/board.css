@@ -7,12 +7,19 @@
 /* Only the width is set, so that the drawing fills its box and the pointer finds the right cell. */
 .board {
   /* It fits the window, unless that would make its cells too small to hit, or huge. */
-  --height: clamp(var(--units) * 0.9px, 100svh - 13.5rem, var(--units) * 2.8px);
+  --room: calc(100svh - var(--warnings-height, 0rem));
+  --least: calc(var(--units) * 0.9px);
+  --height: clamp(var(--least), var(--room) - 13.5rem, var(--units) * 2.8px);
 
   display: block;
   width: min(100%, var(--height) * var(--shape));
   margin-inline: auto;
   user-select: none;
+}
+
+/* On a laptop, a large board has smaller cells if that's what it takes to fit under the toolbar. */
+@media (width > 56rem) and (height >= 38rem) {
+  .desk .board { --least: min(var(--units) * 0.9px, var(--room) - 9.25rem) }
 }
 
 .clue {
