@@ -115,6 +115,7 @@ aside > section {
   .masthead hgroup { flex: 1 }
   .masthead [role="tablist"] { order: 1; justify-content: space-around; width: 100% }
   .screen { grid-template-columns: minmax(0, 1fr); gap: 0.75rem }
+  .toolbar .plain-view { order: 1 }
 }
 
 @media print {
