@@ -22,6 +22,24 @@ pub fn rescued(text: Str, take fresh: Shelf) -> Shelf {
   shelf
 }
 
+// The text may not be JSON, so this goes by how a list of steps is written. It leaves any list that
+// has run into something else.
+pub fn without_steps(text: Str) -> Text {
+  opening = `"steps":[`
+  pieces = text.split_text(opening).list()
+  var lean = Text(pieces[0])
+  for piece in pieces[1..] {
+    rest = piece[piece.bytes.skip(0, step_letters)..]
+    lean.add(opening + if rest.starts_with("]") { rest } else { piece })
+  }
+
+  lean
+}
+
+const step_letters = ascii_set_where(
+  letter => letter is 'A'..='Z' | 'a'..='z' | '0'..='9' | '+' | '/' | '=' | '"' | ','
+)
+
 // What's wrong inside one picture mustn't make the whole text unreadable.
 pub const lenient = json.Options { allow_duplicates: true, keep_deeper_raw: true }
 

@@ -75,3 +75,9 @@ test "text with no list of pictures is a total loss" {
   shelf = rescue(each("", `{"entries":[{"id":0,`, "[]", "7", `{"entries":7}`))
   expect shelf.entries[0].name == "Fresh" and shelf.loss == Loss { count: 0, is_total: true }
 }
+
+test without_steps {
+  ""                                => ""
+  `[{"steps":["Ag+/9=","Ag"]},{"rows":["#"],"steps":["Ag"]` => `[{"steps":[]},{"rows":["#"],"steps":[]`
+  `[{"steps":["Ag"},{"rows":["#"]}` => `[{"steps":["Ag"},{"rows":["#"]}`
+}

@@ -25,13 +25,16 @@ fn open_with_steps() -> BrowserTab {
   tab
 }
 
-test "with storage nearly full, the oldest picture's steps make room for a new picture" {
-  set_time_limit(120s)
-  tab = open_with_steps()
-
+fn nearly_fill_storage(tab: BrowserTab) {
   // Asking about the layout moves the test to Chromium, which has a real limit.
   _ = tab.bounding_box("Your picture")
   tab.store(:local, "ballast", "x".repeat(quota - saved_text(tab).size - 250))
+}
+
+test "with storage nearly full, the oldest picture's steps make room for a new picture" {
+  set_time_limit(120s)
+  tab = open_with_steps()
+  nearly_fill_storage(tab)
   tab.click("New")
   expect not tab.is_visible(full_warning)
   [0, 5, teacup_steps] = step_counts(tab) else panic("the owl should keep its steps")
@@ -51,4 +54,23 @@ test "if nothing can be saved, the page says so, Undo still works, and no steps 
   tab.set_storage_full(false)
   tab.click("Redo")
   expect not tab.is_visible(full_warning) and step_counts(tab) == [6, 20]
+}
+
+test "steps give way too when a copy of damaged text wouldn't fit" {
+  set_time_limit(120s)
+  tab = open_with_steps()
+  (sound, damage) = each((`"next_id":2`, `"next_id":0`), (`"steps":[`, `"steps":[7,`))
+  tab.store(:unsent, "shelf", saved_text(tab).replace(sound, damage))
+  nearly_fill_storage(tab)
+  tab.reload()
+  tab.click("New")
+  expect not tab.is_visible(full_warning)
+  expect step_counts(tab) is [0, 5, _]
+  old_text = tab.stored(:unsent, "shelf.unread") else ""
+  if sound == `"next_id":2` {
+    expect old_text.contains(damage) and old_text.contains("Night owl")
+  }
+
+  tab.reload()
+  expect own_names(tab) == ["Untitled", "Night owl", "Time for tea"]
 }

@@ -1,11 +1,12 @@
 // The saved pictures, the one that's being worked on, and its history.
+import json
 import storage
 
 import ../rules/edits { flooded, resized }
 import ../rules/grid { Cell, Side }
 import ../rules/picture { Picture }
 import ../rules/puzzle { Puzzle }
-import ../rules/rescue { rescued }
+import ../rules/rescue { rescued, without_steps }
 import ../rules/samples
 import ../rules/shelf { Shelf, Work }
 import ../rules/stroke { Stroke }
@@ -13,11 +14,13 @@ import ../rules/timeline { Timeline }
 
 pub type Tool = pen | bucket
 
+const shelf_key = "shelf"
+
 // The slot falls back on this if there's no saved text, or if any of it is damaged. It keeps a copy
 // of damaged text before it saves over it.
 var fallback = read_fallback()
 
-live saved = storage.slot("shelf", @fallback, area: :unsent, on.outside_change: catch_up())
+live saved = storage.slot(shelf_key, @fallback, area: :unsent, on.outside_change: catch_up())
 
 pub live loss = @saved.value.loss
 pub live entries = @saved.value.entries
@@ -47,7 +50,7 @@ tested claim @history.id == @open_entry.id and @history.now == @kept
 
 fn read_fallback() -> Shelf {
   fresh = Shelf("Time for tea", samples.teacup)
-  rescued(Storage.get(:unsent, "shelf") else return fresh, fresh)
+  rescued(Storage.get(:unsent, shelf_key) else return fresh, fresh)
 }
 
 fn catch_up() {
@@ -157,6 +160,14 @@ fn save<R: Owned>(make_change: pure fn(edit Shelf) -> R) -> R {
 // Saved steps give way to pictures. Each try writes the whole shelf, so it drops twice as many.
 fn make_room() {
   whole = @saved.value
+
+  // The slot won't save over damaged text until it has room for a copy, which needs no steps.
+  if @saved.is_unreadable
+      and Storage.get(:unsent, shelf_key) is some(text)
+      and json.try_decode<Shelf>(text) is none {
+    if Storage.set(:unsent, shelf_key, without_steps(text)) { @saved.set(whole) }
+  }
+
   var count = 1
   while @saved.has_failed and @saved.value.has_steps() {
     @saved.change(it => it.drop_steps(count))
