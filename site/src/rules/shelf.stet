@@ -85,7 +85,14 @@ pub fn Shelf.mended(found: [Entry], next_id: Int) -> Shelf {
   var free_id =
     max(next_id, 1 + (found.map(entry => entry.id).max() else panic("there's an entry")))
   var entries = List<Entry>()
-  for entry in found {
+  for done, entry in found {
+    invariant entries.size == done and every other in found { other.id < free_id }
+    invariant every at, kept in entries {
+      kept == Entry { ..found[at], id: kept.id }
+        and kept.id < free_id
+        and every earlier in 0..at { entries[earlier].id != kept.id }
+    }
+
     if entries.any(earlier => earlier.id == entry.id) {
       entries.push(Entry { ..entry, id: free_id })
       free_id += 1
@@ -106,18 +113,18 @@ pub fn Shelf.add(edit self, name: Str, picture: Picture) {
   @next_id += 1
 }
 
-fn is_among(work: Work, entries: [Entry]) -> Bool {
-  entries.any(entry => entry.name == work.name and entry.picture == work.picture)
-}
-
 // Adds a backup's pictures, and returns how many were new.
 pub fn Shelf.restore(edit self, works: [Work]) -> Int {
   // No picture is changed, moved or removed, so the open one stays open.
   claim @entries.size == old @entries.size + result
   claim @entries[..old @entries.size] == old @entries
+  claim @next_id >= old @next_id
 
   // Just those that weren't here before follow them, in order, with no steps.
-  spec missing = works.filter(work => not is_among(work, old @entries))
+  spec missing = works.filter(work => every entry in old @entries {
+    entry.name != work.name or entry.picture != work.picture
+  })
+
   claim result == missing.size
   claim every at, work in missing {
     @entries[old @entries.size + at]
@@ -129,7 +136,9 @@ pub fn Shelf.restore(edit self, works: [Work]) -> Int {
     any entry in @entries { entry.name == work.name and entry.picture == work.picture }
   }
 
-  added = works.filter(work => not is_among(work, @entries))
+  added = works.filter(
+    work => not @entries.any(entry => entry.name == work.name and entry.picture == work.picture)
+  )
   for work in added {
     @entries.push(Entry { id: @next_id, name: work.name, picture: work.picture })
     @next_id += 1
@@ -171,6 +180,8 @@ pub fn Shelf.rename(edit self, id: Int, name: Str) {
     @entries[at] == if entry.id == id { Entry { ..entry, name } } else { entry }
   }
 
+  claim @next_id == old @next_id
+
   at = @entries.find_where(entry => entry.id == id) else return
   @entries[at].name = name
 }
@@ -185,6 +196,8 @@ pub fn Shelf.drop_steps(edit self, count: Size) {
     @entries[at] == Entry { ..entry, steps: @entries[at].steps }
       and @entries[at].steps == entry.steps.last_items(@entries[at].steps.size)
   }
+
+  claim @next_id == old @next_id
 
   var left = count
   for at in reverse 0..@entries.size {

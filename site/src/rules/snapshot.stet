@@ -22,9 +22,19 @@ pub fn packed(picture: Picture) -> Snapshot {
   codec.base64(header + cells)
 }
 
+spec fn is_filled(picture: Picture, x: Int, y: Int) -> Bool {
+  0 <= x < picture.width and 0 <= y < picture.height and picture.rows[y][x]
+}
+
 fn eight_cells(picture: Picture, left: Int, y: Int) -> u8 {
+  claim every at in 0..8 { has_bit(result, at) == is_filled(picture, left + at, y) }
+
   var bits: u8 = 0
   for bit in 0..8 {
+    invariant every at in 0..8 {
+      has_bit(bits, at) == (at < bit and is_filled(picture, left + at, y))
+    }
+
     cell = Cell { x: left + bit, y }
     if picture.has(cell) and picture.at(cell) { bits |= 1 << bit }
   }

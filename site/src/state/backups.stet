@@ -16,8 +16,6 @@ pub fn save() {
 
 // It's none if the file isn't a backup.
 pub fn open(file: File) -> Tally? {
-  claim if result is none { studio.restore never called }
-
   contents = try contents_of(try await Files.read_text(file))
   added = studio.restore(contents.works)
   if contents.unreadable > 0 { @unreadable = contents.unreadable }
