@@ -32,6 +32,7 @@
   text { dominant-baseline: central }
 }
 
+.clue-boxes { fill: none; stroke: #999; stroke-width: 0.5 }
 .band { fill: #f3eee1 }
 .bare { fill: var(--paper) }
 .ink { fill: var(--ink) }

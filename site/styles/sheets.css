@@ -6,7 +6,6 @@
   background: white;
   color: black;
 
-  .clue-boxes { fill: none; stroke: #999; stroke-width: 0.5 }
   .fine-lines { stroke: #777 }
   .heavy-lines { stroke: #333 }
 }

@@ -1,6 +1,6 @@
 // The parts that every board is drawn from.
 import ../rules/drawing {
-  Frame, Label, cell_size, column_band, column_labels, dots, grid_lines, row_band, row_labels,
+  Frame, Label, cell_size, clue_boxes, column_band, column_labels, dots, grid_lines, row_band, row_labels,
   squares,
 }
 import ../rules/grid { Cell }
@@ -25,6 +25,8 @@ pub view Bands(frame: Frame, clues: Clues) {
   for x in 0..clues.columns.size by 2 { <path class="band" d={column_band(frame, x)}/> }
   <rect class="bare" width={clues.columns.size * cell_size} height={clues.rows.size * cell_size}/>
 }
+
+pub view ClueBoxes(clues: Clues) { <path class="clue-boxes" d={clue_boxes(clues)}/> }
 
 // A clue fades if `met` has the same one.
 pub view ClueNumbers(clues: Clues, met: Clues? = none) {

@@ -1,9 +1,9 @@
 // The sheets of paper. The preview and the printout are both drawn by this view.
-import ../rules/drawing { Frame, clue_boxes }
+import ../rules/drawing { Frame }
 import ../rules/puzzle { Puzzle }
 import ../state/print_setup
 import ../state/studio
-import ./board { Board, ClueNumbers, GridLines, Ink, Thumbnail }
+import ./board { Board, ClueBoxes, ClueNumbers, GridLines, Ink, Thumbnail }
 import ./verdict { Grade }
 
 pub const how_to_solve =
@@ -66,7 +66,7 @@ view Figure(puzzle: Puzzle, shows_answer: Bool) {
       role="img"
       aria-label={if shows_answer { "The answer" } else { "The puzzle" }}
     >
-      <path class="clue-boxes" d={clue_boxes(puzzle.clues)}/>
+      <ClueBoxes clues={puzzle.clues}/>
       <ClueNumbers clues={puzzle.clues}/>
       if shows_answer { <Ink cells={puzzle.picture.cells_with(true)}/> }
       <GridLines clues={puzzle.clues}/>

@@ -5,7 +5,7 @@ import ../rules/drawing { Frame }
 import ../rules/line { Mark }
 import ../state/attempt
 import ../state/studio
-import ./board { ClueNumbers, GridLines, Ink, MarkedCells }
+import ./board { ClueBoxes, ClueNumbers, GridLines, Ink, MarkedCells }
 import ./sheets { how_to_solve }
 import ./surface { Surface }
 
@@ -38,6 +38,7 @@ pub view TryScreen() {
         on.release={attempt.end_stroke()}
         on.abandon={attempt.abandon_stroke()}
       >
+        <ClueBoxes clues={studio.current.clues}/>
         <ClueNumbers clues={studio.current.clues} met={attempt.clues}/>
         if @is_solved {
           <Ink cells={attempt.filled.cells_with(true)}/>

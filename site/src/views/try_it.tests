@@ -48,3 +48,11 @@ test "an attempt leaves the picture alone, and lasts until that changes" {
   drag(tab, [(4, 0)])
   expect cells_in(tab, ".surface .ink") == "4,0"
 }
+
+test "its clues are boxed as on the sheets" {
+  tab = open_with("#.########............... ##################.......")
+  tab.click("Print")
+  on_sheet = tab.attribute(css(".preview .puzzle-sheet .clue-boxes"), "d")
+  tab.click("Try it")
+  expect on_sheet is not none and tab.attribute(css(".surface .clue-boxes"), "d") == on_sheet
+}
