@@ -40,7 +40,7 @@ pub view PaintScreen(on.print, on.try_it) {
       </footer>
     </section>
     <aside class="steady">
-      <VerdictCard puzzle={studio.current}/>
+      <VerdictCard puzzle={studio.current} is_plain={studio.is_plain_view}/>
       match studio.current.verdict() {
         :unpainted => <TipsCard/>
         :stuck(_) => <SuggestionsCard/>

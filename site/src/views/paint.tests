@@ -141,3 +141,14 @@ test "Plain view hides just Paint's hatching and pins, until a reload" {
   if each(false, true) { tab.reload() } else { tab.click("Plain view") }
   expect not tab.is_checked("Plain view") and tab.count(css(".shading")) == 1
 }
+
+test "in Plain view, the verdict points to shaded cells only where there still are some" {
+  tab = open_tab("/")
+  expect tab.has_text(css(".verdict"), "shaded") and tab.count(css(".swatch")) == 1
+  tab.click("Plain view")
+  for (screen, is_shaded) in [("Paint", false), ("Print", false), ("Watch it solve", true)] {
+    tab.click(screen)
+    expect tab.has_text(css(".verdict"), "shaded") == is_shaded
+    expect tab.is_visible(css(".swatch")) == is_shaded
+  }
+}

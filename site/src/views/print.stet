@@ -11,7 +11,7 @@ pub view PrintScreen() {
   <div class="screen">
     <section class="preview" aria-label="Preview"><Sheets/></section>
     <aside>
-      <VerdictCard puzzle={studio.current}/>
+      <VerdictCard puzzle={studio.current} is_plain={studio.is_plain_view}/>
       <SetupCard/>
       <DownloadCard/>
     </aside>

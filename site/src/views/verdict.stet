@@ -3,7 +3,7 @@ import icons { Icon }
 
 import ../rules/puzzle { Difficulty, Puzzle }
 
-pub view VerdictCard(puzzle: Puzzle) {
+pub view VerdictCard(puzzle: Puzzle, is_plain: Bool = false) {
   live cells = puzzle.picture.width * puzzle.picture.height
   live settled = @cells - puzzle.undecided()
   live rounds = puzzle.solution.rounds.size.with_noun("round", "rounds")
@@ -21,8 +21,12 @@ pub view VerdictCard(puzzle: Puzzle) {
         <p>"Drag across the grid to paint. The clues write themselves as you go."</p>
       }
       :stuck(undecided) => {
-        <h2><span class="swatch hatched"></span>"{undecided} cells undecided"</h2>
-        <p>"Going line by line, a reader gets stuck at the shaded cells."</p>
+        <h2>
+          if not is_plain { <span class="swatch hatched"></span> }
+          "{undecided} cells undecided"
+        </h2>
+        place = if is_plain { "before the picture is done" } else { "at the shaded cells" }
+        <p>"Going line by line, a reader gets stuck {place}."</p>
         <progress aria-label="Cells settled" max={@cells} value={@settled}></progress>
         <small>"{@settled} of {@cells} cells settled in {@rounds}"</small>
       }
