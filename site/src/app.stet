@@ -50,7 +50,7 @@ view Page() {
       <tabs.Panel id="screens">
         match @screen {
           :paint => <PaintScreen on.print={@screen = :print} on.try_it={@screen = :try_it}/>
-          :watch => <WatchScreen key={studio.current.picture} puzzle={studio.current}/>
+          :watch => <WatchScreen key={studio.current.design} puzzle={studio.current}/>
           :try_it => <TryScreen/>
           :print => <PrintScreen/>
         }

@@ -45,6 +45,10 @@ pub fn Grid.has(self, cell: Cell) -> Bool {
   0 <= cell.x < @width and 0 <= cell.y < @height
 }
 
+pub fn Grid.is_sized_like(self, other: Grid<T>) -> Bool {
+  @width == other.width and @height == other.height
+}
+
 pub fn Grid.nearest(self, cell: Cell) -> Cell {
   claim @has(result)
 

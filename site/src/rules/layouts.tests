@@ -1,8 +1,8 @@
 // A second plain solver, which is quick enough for puzzles of real size. It lists every way to lay
 // out each clue, and crosses off those that disagree with what's known. It shares no code with the
 // real solver, not even to write the clues.
+import ./design { Design }
 import ./line { Mark }
-import ./picture { Picture }
 
 // The filled cells of a line, with a bit for each.
 type Layout = Int
@@ -14,10 +14,21 @@ pub data Working { rounds: List<(Known, Known)>, known: Known }
 
 pub fn Working.undecided(self) -> Int { @known.sum(row => row.count(mark => mark == :undecided)) }
 
-pub fn solve_by_layouts(picture: Picture) -> Working {
+// A reader begins with each given, as it's painted.
+pub fn known_at_first(design: Design) -> Known {
+  var known = List.filled(design.picture.height, List.filled(design.picture.width, Mark.undecided))
+  for cell in design.mask().cells_with(true) {
+    known[cell.y][cell.x] = if design.picture.at(cell) { :filled } else { :blank }
+  }
+
+  known
+}
+
+pub fn solve_by_layouts(design: Design) -> Working {
+  picture = design.picture
   var rows = picture.rows.map(row => layouts_like(row))
   var columns = List.filled_by(picture.width, x => layouts_like(picture.rows.map(row => row[x])))
-  var known = List.filled(picture.height, List.filled(picture.width, Mark.undecided))
+  var known = known_at_first(design)
   var rounds = List<(Known, Known)>()
   loop {
     before = copy known

@@ -3,8 +3,10 @@
 import random
 
 import ./clue { clue_of }
+import ./design { Design }
 import ./grid { Grid, Side }
 import ./helpers { settle_by_trial }
+import ./layouts { known_at_first }
 import ./line { Mark }
 import ./picture { Picture }
 
@@ -16,8 +18,9 @@ pub type RealSide = Int where 10 <= it <= 25
 
 pub data Outcome { rows: List<List<Mark>>, rounds: Int, undecided: Int }
 
-pub fn solve_by_trial(picture: Picture) -> Outcome {
-  var rows = List.filled(picture.height, List.filled(picture.width, Mark.undecided))
+pub fn solve_by_trial(design: Design) -> Outcome {
+  picture = design.picture
+  var rows = known_at_first(design)
   var rounds = 0
   loop {
     before = copy rows
@@ -53,4 +56,8 @@ pub fn blotchy(width: Side, height: Side, seed: u32) -> Picture {
     specks.rows[y][x]
       or discs.any(((left, top, reach)) => (x - left).pow(2) + (y - top).pow(2) <= reach)
   })
+}
+
+pub fn with_some_givens(picture: Picture, seed: u32, percent: Int = 5) -> Design {
+  Design.of(picture, speckled(picture.width, picture.height, ~seed, percent: percent))
 }

@@ -1,11 +1,10 @@
-import ./helpers { picture_of }
+import ./design { Design }
+import ./helpers { design_of }
 import ./layouts { solve_by_layouts }
-import ./model { RealSide, blotchy }
-import ./picture { Clues }
-import ./solver { solve }
+import ./model { RealSide, blotchy, with_some_givens }
 
 test "half a round that decides nothing is left out" {
-  steps = steps_of(solve(Clues.of(picture_of(".#. .#."))))
+  steps = steps_of(Puzzle(design_of(".#. .#.")))
   expect steps.map(step => (step.round, step.lines, step.settled.size)) == [(1, :columns, 6)]
 }
 
@@ -17,13 +16,15 @@ test "each step lists just the cells that it decides, and the last ends where th
   set_time_limit(2m)
   picture = blotchy(width, height, seed)
   cells = List.filled_by(width * height, at => Cell { x: at % width, y: at / width })
-  var known = nothing_known(width, height), round = 0
-  for step in steps_of(solve(Clues.of(picture))) {
-    expect not step.settled.is_empty()
-    expect step.settled == cells.filter(cell => step.marks.at(cell) != known.at(cell))
-    (known, round) = (step.marks, step.round)
-  }
+  for design in [Design(picture), with_some_givens(picture, seed)] {
+    var known = design.printed(), round = 0
+    for step in steps_of(Puzzle(design)) {
+      expect not step.settled.is_empty()
+      expect step.settled == cells.filter(cell => step.marks.at(cell) != known.at(cell))
+      (known, round) = (step.marks, step.round)
+    }
 
-  expected = solve_by_layouts(picture)
-  expect known.rows == expected.known and round == expected.rounds.size
+    expected = solve_by_layouts(design)
+    expect known.rows == expected.known and round == expected.rounds.size
+  }
 }

@@ -1,5 +1,5 @@
-// Solves a puzzle as a careful reader would, one line at a time. It's only given the clues, so it
-// can't peek at the picture.
+// Solves a puzzle as a careful reader would, one line at a time. It only has what's printed, so
+// it can't peek at the picture.
 import ./clue { Clue }
 import ./grid { Grid, Side }
 import ./line { Mark, allows, can_finish_with, deduce, is_deduced }
@@ -22,10 +22,10 @@ pub spec fn admits(marks: Marks, picture: Picture) -> Bool {
   }
 }
 
-// The marks are true of every answer that the clues have, so none of them is a guess.
-pub spec fn follows_from(clues: Clues, marks: Marks) -> Bool {
+// The marks are true of every answer that fits the clues and `start`, so none of them is a guess.
+pub spec fn follows_from(clues: Clues, start: Marks, marks: Marks) -> Bool {
   every answer: Picture {
-    if clues.describe(answer) { admits(marks, answer) }
+    if clues.describe(answer) and admits(start, answer) { admits(marks, answer) }
   }
 }
 
@@ -85,20 +85,19 @@ pub fn nothing_known(width: Side, height: Side) -> Marks {
   Grid.filled_by(width, height, (_, _) => Mark.undecided)
 }
 
-pub fn solve(clues: Clues) -> Solution {
-  proved require any answer: Picture { clues.describe(answer) }
-  claim follows_from(clues, result.marks)
+pub fn solve(clues: Clues, start: Marks) -> Solution {
+  proved require any answer: Picture { clues.describe(answer) and admits(start, answer) }
+  claim follows_from(clues, start, result.marks)
   claim is_final(clues, result.marks)
-  spec start = nothing_known(clues.columns.size, clues.rows.size)
   claim is_line_by_line(clues, start, result.rounds, result.marks)
   claim terminates
 
-  var marks = nothing_known(clues.columns.size, clues.rows.size)
+  var marks = start
   var rounds = List<Round>()
   loop {
     // Each round is read off the last one's marks, rules out no answer, and leaves fewer undecided.
     invariant is_line_by_line(clues, start, rounds, marks)
-    invariant follows_from(clues, marks)
+    invariant follows_from(clues, start, marks)
     decreases marks.count(:undecided)
 
     after_rows = settle_rows(clues.rows, marks)
@@ -106,7 +105,7 @@ pub fn solve(clues: Clues) -> Solution {
     settled_columns = settle_rows(clues.columns, columns)
     if after_rows == marks and settled_columns == columns { return Solution { rounds, marks } }
 
-    proof round_keeps_answers(clues, marks, after_rows, settled_columns)
+    proof round_keeps_answers(clues, start, marks, after_rows, settled_columns)
     proof round_decides_something(marks, after_rows, settled_columns)
     marks = settled_columns.transposed()
     rounds.push(Round { after_rows, after_columns: marks })

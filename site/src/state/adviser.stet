@@ -17,7 +17,7 @@ var advice: Advice? = none
 var considered: Cell? = none
 
 // It's none until the picture that's on the screen has been searched.
-pub live found: List<Suggestion>? = @advice?.about(studio.current.picture)
+pub live found: List<Suggestion>? = @advice?.about(studio.current.design)
 
 pub live best: List<Suggestion> = if @found is some(found) {
   found[..min(found.size, most_shown)]
@@ -30,7 +30,7 @@ pub live previewed: Cell? = @best.first_where(suggestion => suggestion.cell == @
 
 // The cells to shade, which during a preview are those that the change would leave undecided.
 pub live shaded = match @previewed {
-  some(cell) => Puzzle(flipped(studio.current.picture, cell)).undecided_cells()
+  some(cell) => Puzzle(studio.current.design.flipped(cell)).undecided_cells()
   none => studio.current.undecided_cells()
 }
 
@@ -39,12 +39,12 @@ pub live would_settle =
 
 task search {
   run while studio.current.undecided() > 0
-  restart on studio.current.picture
+  restart on studio.current.design
 
   @considered = none
   await sleep(rest)
-  picture = studio.current.picture
-  @advice = await worker.run(() => Advice.search(picture)) else Advice.search(picture)
+  design = studio.current.design
+  @advice = await worker.run(() => Advice.search(design)) else Advice.search(design)
 }
 
 pub fn consider(cell: Cell?) { @considered = cell }

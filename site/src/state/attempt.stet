@@ -20,14 +20,14 @@ pub live filled = filled_cells(@marks)
 pub live clues = Clues.of(@filled)
 
 task follow_picture {
-  restart on studio.current.picture
+  restart on studio.current.design.picture
 
   (@kept, @stroke) = (unmarked(), none)
   @history.clear()
 }
 
 fn unmarked() -> Marks {
-  nothing_known(studio.current.picture.width, studio.current.picture.height)
+  nothing_known(studio.current.design.picture.width, studio.current.design.picture.height)
 }
 
 fn filled_cells(known: Marks) -> Picture {

@@ -16,10 +16,10 @@ pub type Figure = puzzle | answer
 
 pub fn save_picture(puzzle: Puzzle, figure: Figure) {
   // Both figures are drawn from the picture's own clues, and only the answer from any of its cells.
-  claim before drawn(clues, _, _) { clues.describe(puzzle.picture) }
+  claim before drawn(clues, _, _) { clues.describe(puzzle.design.picture) }
   claim before drawn(_, inked, _) {
     every cell: Cell {
-      inked.has(cell) == (figure == :answer and puzzle.picture.holds(cell, true))
+      inked.has(cell) == (figure == :answer and puzzle.design.picture.holds(cell, true))
     }
   }
 
@@ -27,7 +27,7 @@ pub fn save_picture(puzzle: Puzzle, figure: Figure) {
   claim before drawn(_, _, is_marked) { is_marked == (puzzle.verdict() is not :ready(_)) }
 
   is_draft = puzzle.verdict() is not :ready(_)
-  ink = if figure == :answer { puzzle.picture.cells_with(true) } else { [] }
+  ink = if figure == :answer { puzzle.design.picture.cells_with(true) } else { [] }
   blob = await drawn(puzzle.clues, ink, is_draft).convert_to_blob(type: "image/png")
   bytes = (await blob.array_buffer()).list()
   suffix = if is_draft { "-draft" } else { "" }

@@ -2,6 +2,7 @@
 import json
 import storage
 
+import ../rules/design { Design }
 import ../rules/edits { flooded, resized }
 import ../rules/grid { Cell, Side }
 import ../rules/picture { Picture }
@@ -40,7 +41,7 @@ pub var is_mirrored = false
 pub var is_plain_view = false
 
 // All that the page shows comes from this, so nothing can lag behind the picture.
-pub live current = Puzzle(@stroke?.grid else @kept)
+pub live current = Puzzle(Design(@stroke?.grid else @kept))
 
 pub live can_undo = not @history.past.is_empty()
 pub live can_redo = not @history.future.is_empty()

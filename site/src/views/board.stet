@@ -1,7 +1,7 @@
 // The parts that every board is drawn from.
 import ../rules/drawing {
-  Frame, Label, cell_size, clue_boxes, column_band, column_labels, dots, grid_lines, row_band, row_labels,
-  squares,
+  Frame, Label, cell_size, clue_boxes, column_band, column_labels, dots, grid_lines, row_band,
+  row_labels, squares,
 }
 import ../rules/grid { Cell }
 import ../rules/picture { Clues, Picture }

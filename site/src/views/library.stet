@@ -3,6 +3,7 @@ import icons { Icon }
 import uploads { FileButton }
 import widgets/dialog { Dialog }
 
+import ../rules/design { Design }
 import ../rules/picture { Picture }
 import ../rules/puzzle { Puzzle }
 import ../rules/samples
@@ -130,7 +131,7 @@ view Tile(name: Str, picture: Picture, ...button) {
     <strong class="name">"{name} "</strong>
     <small class="muted">"{picture.width} × {picture.height} "</small>
     <small>
-      match Puzzle(picture).verdict() {
+      match Puzzle(Design(picture)).verdict() {
         :unpainted => "Blank"
         :stuck(undecided) => <span class="warning">"{undecided} undecided"</span>
         :ready(difficulty) => <Grade difficulty={difficulty}/>

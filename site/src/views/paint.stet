@@ -18,14 +18,14 @@ pub view PaintScreen(on.print, on.try_it) {
         label="Your picture"
         frame={Frame.roomy(studio.current.clues)}
         clues={studio.current.clues}
-        inked={studio.current.picture}
+        inked={studio.current.design.picture}
         on.press={studio.begin_stroke(value.cell, value.is_secondary)}
         on.move={studio.extend_stroke(value)}
         on.release={studio.end_stroke()}
         on.abandon={studio.abandon_stroke()}
       >
         <ClueNumbers clues={studio.current.clues}/>
-        <Ink cells={studio.current.picture.cells_with(true)}/>
+        <Ink cells={studio.current.design.picture.cells_with(true)}/>
         if not studio.is_plain_view { <Shading cells={adviser.shaded}/> }
         <path class="would-settle" d={squares(adviser.would_settle)}/>
         <GridLines clues={studio.current.clues}/>
@@ -63,7 +63,7 @@ view TipsCard() {
 view FinishCard(on.print, on.try_it) {
   <section>
     <h2>"What readers will find"</h2>
-    <Thumbnail picture={studio.current.picture} class="thumbnail" aria-hidden="true"/>
+    <Thumbnail picture={studio.current.design.picture} class="thumbnail" aria-hidden="true"/>
     <button class="primary" on.click={on.print()}>
       <Icon name={icons.printer}/>"Set up the printout"
     </button>

@@ -47,7 +47,7 @@ view Heading(title: Str, setter: Str, puzzle: Puzzle) {
     <h2>{title}</h2>
     <p class="byline">
       if not setter.is_empty() { <span>"Set by {setter} "</span> }
-      <span>"{puzzle.picture.width} × {puzzle.picture.height} "</span>
+      <span>"{puzzle.design.picture.width} × {puzzle.design.picture.height} "</span>
       match puzzle.verdict() {
         :ready(difficulty) => <Grade difficulty={difficulty}/>
         :stuck(undecided) => <strong>"Draft: {undecided} cells undecided"</strong>
@@ -68,7 +68,7 @@ view Figure(puzzle: Puzzle, shows_answer: Bool) {
     >
       <ClueBoxes clues={puzzle.clues}/>
       <ClueNumbers clues={puzzle.clues}/>
-      if shows_answer { <Ink cells={puzzle.picture.cells_with(true)}/> }
+      if shows_answer { <Ink cells={puzzle.design.picture.cells_with(true)}/> }
       <GridLines clues={puzzle.clues}/>
     </Board>
   </div>
@@ -76,7 +76,7 @@ view Figure(puzzle: Puzzle, shows_answer: Bool) {
 
 view SmallAnswer(name: Str, puzzle: Puzzle) {
   <div class="small-answer">
-    <Thumbnail picture={puzzle.picture} role="img" aria-label="The answer"/>
+    <Thumbnail picture={puzzle.design.picture} role="img" aria-label="The answer"/>
     <p>{answer_title(name)}</p>
   </div>
 }

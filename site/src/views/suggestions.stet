@@ -33,7 +33,7 @@ pub view SuggestionsCard() {
 }
 
 view Offer(number: Int, suggestion: Suggestion) {
-  verb = if studio.current.picture.at(suggestion.cell) { "Erase" } else { "Fill" }
+  verb = if studio.current.design.picture.at(suggestion.cell) { "Erase" } else { "Fill" }
 
   <button
     class="plain offer"

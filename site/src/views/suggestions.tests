@@ -1,6 +1,7 @@
 import test_tabs { BrowserTab, css, open_tab, role, wait }
 
 import ../helpers { cells_in, drag, open_with, row_clues, verdict }
+import ../rules/design { Design }
 import ../rules/grid { Cell }
 import ../rules/layouts { solve_by_layouts }
 import ../rules/model { blotchy }
@@ -118,11 +119,11 @@ test "it says so when no single change helps" {
 test "the shading, the rounds and the offers for the largest picture agree with the model" {
   set_time_limit(2m)
   picture = blotchy(25, 25, 5)
-  working = solve_by_layouts(picture)
+  working = solve_by_layouts(Design(picture))
   cells = List.filled_by(625, at => Cell { x: at % 25, y: at / 25 })
   open = cells.filter(cell => working.known[cell.y][cell.x] == :undecided)
   helpful = cells
-    .map(cell => (solve_by_layouts(flipped(picture, cell)).undecided(), cell))
+    .map(cell => (solve_by_layouts(Design(flipped(picture, cell))).undecided(), cell))
     .filter(((left, _)) => left < open.size)
 
   tab = open_with(to_text(picture).join(" "))

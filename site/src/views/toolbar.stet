@@ -51,14 +51,14 @@ pub view Toolbar() {
     <div class="size">
       <SideField
         label="Width"
-        side={studio.current.picture.width}
-        on.change={studio.resize(value, studio.current.picture.height)}
+        side={studio.current.design.picture.width}
+        on.change={studio.resize(value, studio.current.design.picture.height)}
       />
       "×"
       <SideField
         label="Height"
-        side={studio.current.picture.height}
-        on.change={studio.resize(studio.current.picture.width, value)}
+        side={studio.current.design.picture.height}
+        on.change={studio.resize(studio.current.design.picture.width, value)}
       />
     </div>
   </div>

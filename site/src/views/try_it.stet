@@ -60,7 +60,7 @@ pub view TryScreen() {
 }
 
 view ProgressCard() {
-  lines = studio.current.picture.width + studio.current.picture.height
+  lines = studio.current.design.picture.width + studio.current.design.picture.height
   met = attempt.clues.count_shared(studio.current.clues)
 
   <section class="attempt-progress" role="status">
@@ -71,7 +71,7 @@ view ProgressCard() {
       <h2>"{met} of {lines} lines match"</h2>
       <progress aria-label="Lines that match their clues" max={lines} value={met}></progress>
       <p>"A clue fades when its line matches. Nothing that you do here changes your picture."</p>
-    } else if attempt.filled == studio.current.picture {
+    } else if attempt.filled == studio.current.design.picture {
       <h2 class="success"><Icon name={icons.party_popper}/>"Solved!"</h2>
       <p>"Every line matches, and it's the picture that you painted."</p>
     } else {

@@ -4,7 +4,7 @@ import icons { Icon }
 import ../rules/puzzle { Difficulty, Puzzle }
 
 pub view VerdictCard(puzzle: Puzzle, is_plain: Bool = false) {
-  live cells = puzzle.picture.width * puzzle.picture.height
+  live cells = puzzle.design.picture.width * puzzle.design.picture.height
   live settled = @cells - puzzle.undecided()
   live rounds = puzzle.solution.rounds.size.with_noun("round", "rounds")
   live verdict = puzzle.verdict()

@@ -13,7 +13,7 @@ pub view WatchScreen(puzzle: Puzzle) {
   var done = 0
   var is_paused = false
 
-  live steps = steps_of(puzzle.solution)
+  live steps = steps_of(puzzle)
   live step = @steps.get(@done - 1)
   live is_over = @done >= @steps.size
   live is_playing = not @is_paused and not @is_over

@@ -19,10 +19,16 @@ spec fn keeps_answers(clues: [Clue], before: Marks, after: Marks) -> Bool {
   }
 }
 
-proof fn round_keeps_answers(clues: Clues, before: Marks, after_rows: Marks, columns: Marks) {
-  require follows_from(clues, before) and keeps_answers(clues.rows, before, after_rows)
+proof fn round_keeps_answers(
+  clues: Clues,
+  start: Marks,
+  before: Marks,
+  after_rows: Marks,
+  columns: Marks,
+) {
+  require follows_from(clues, start, before) and keeps_answers(clues.rows, before, after_rows)
   require keeps_answers(clues.columns, after_rows.transposed(), columns)
-  claim follows_from(clues, columns.transposed())
+  claim follows_from(clues, start, columns.transposed())
 }
 
 // The columns can't take back what the rows decided, so a change in either is a change overall.
