@@ -1,5 +1,6 @@
 // A picture and its givens, which are the cells that are printed for the reader.
-import ./grid { Cell, Grid }
+import ./edits { resized, shifted }
+import ./grid { Cell, Grid, Side }
 import ./line { Mark }
 import ./picture { Picture, blank, flipped }
 import ./solver { Marks, admits }
@@ -45,6 +46,14 @@ pub fn Design.flipped(self, cell: Cell) -> Design {
   claim result.picture == flipped(@picture, cell) and result.givens == @givens
 
   @with_picture(flipped(@picture, cell))
+}
+
+pub fn Design.shifted(self, across: Int, down: Int) -> Design {
+  Design.of(shifted(@picture, across, down), shifted(@mask(), across, down))
+}
+
+pub fn Design.resized(self, width: Side, height: Side) -> Design {
+  Design.of(resized(@picture, width, height), resized(@mask(), width, height))
 }
 
 // The grid as a reader is handed it.
