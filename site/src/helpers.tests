@@ -26,7 +26,7 @@ pub fn saved_text(tab: BrowserTab) -> Text {
 // The open picture, as it would come back after a reload.
 pub fn saved_picture(tab: BrowserTab) -> Picture {
   saved = json.try_decode<Shelf>(saved_text(tab)) else panic("the shelf can't be read")
-  saved.entries[0].picture
+  saved.entries[0].design.picture
 }
 
 // The cells that a path covers, as "x,y" in the order that they're drawn.

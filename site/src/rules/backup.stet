@@ -1,7 +1,7 @@
-// The file that has all of someone's pictures, and their names.
+// The file that has all of someone's pictures, with their names and givens.
 import json { Json }
 
-import ./rescue { lenient, name_in, picture_in }
+import ./rescue { design_in, lenient, name_in }
 import ./shelf { Entry, Work }
 
 // This tells a backup from any other JSON.
@@ -19,7 +19,7 @@ pub fn backup_of(entries: [Entry]) -> Text {
     and contents.unreadable == 0
     and contents.works.size == entries.size
     and every at, entry in entries {
-      contents.works[at].name == entry.name and contents.works[at].picture == entry.picture
+      contents.works[at].name == entry.name and contents.works[at].design == entry.design
     }
 
   json.encode(BackupFile { kind: backup_kind, pictures: entries.map(entry => entry.work()) })
@@ -36,6 +36,6 @@ fn contents_of_damaged(text: Str) -> Contents? {
   doc = json.parse_with(text, lenient) catch _ { return none }
   if doc.at("kind").as_text() != backup_kind { return none }
   items = (try doc.at("pictures").as_list()).list()
-  works = items.filter_map(item => Work { name: name_in(item), picture: try picture_in(item) })
+  works = items.filter_map(item => Work { name: name_in(item), design: try design_in(item) })
   Contents { works, unreadable: items.size - works.size }
 }

@@ -2,7 +2,7 @@
 import ./edits { resized, shifted }
 import ./grid { Cell, Grid, Side }
 import ./line { Mark }
-import ./picture { Picture, blank, flipped }
+import ./picture { Picture, blank, flipped, parse, to_text }
 import ./solver { Marks, admits }
 
 // A cell is true if it's given. What a given shows is always read from the picture, so the two
@@ -70,4 +70,17 @@ pub fn Design.printed(self) -> Marks {
     if not @is_given(Cell { x, y }) { return Mark.undecided }
     if @picture.rows[y][x] { Mark.filled } else { Mark.blank }
   })
+}
+
+// The givens are written as a picture is, with "#" for each.
+pub fn Design.givens_text(self) -> List<Text>? {
+  claim Design.parse(to_text(@picture), result) == self
+
+  to_text(try @givens)
+}
+
+pub fn Design.parse(rows: [Text], givens: List<Text>?) -> Design? {
+  picture = try parse(rows)
+  mask = try parse(givens else return Design(picture))
+  if mask.is_sized_like(picture) { Design.of(picture, mask) } else { none }
 }

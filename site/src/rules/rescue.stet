@@ -1,7 +1,7 @@
 // Reads as much as it can of saved text that's damaged.
 import json
 
-import ./picture { Picture, parse }
+import ./design { Design }
 import ./shelf { Entry, Loss, Shelf }
 
 // The page gives out ids from 0, so no other tab knows a picture by this one.
@@ -46,7 +46,7 @@ pub const lenient = json.Options { allow_duplicates: true, keep_deeper_raw: true
 fn entry_in(item: json.Node) -> Entry? {
   steps =
     (item.at("steps").as_list() else json.no_items).filter_map(step => Text(try step.as_text()))
-  Entry { id: id_in(item.at("id")), name: name_in(item), picture: try picture_in(item), steps }
+  Entry { id: id_in(item.at("id")), name: name_in(item), design: try design_in(item), steps }
 }
 
 // A huge id is taken for damage, since it could leave no room for the next.
@@ -57,6 +57,12 @@ fn id_in(number: json.Node) -> Int {
 // The cells are the work, so they're worth keeping even without their name.
 pub fn name_in(item: json.Node) -> Text { item.at("name").as_text() else "" }
 
-pub fn picture_in(item: json.Node) -> Picture? {
-  parse(item.at("rows").decode<List<Text>>() catch _ { return none })
+// They're worth keeping without their givens too.
+pub fn design_in(item: json.Node) -> Design? {
+  rows = try rows_in(item.at("rows"))
+  Design.parse(rows, rows_in(item.at("givens"))) else Design.parse(rows, none)
+}
+
+fn rows_in(list: json.Node) -> List<Text>? {
+  list.decode<List<Text>>() catch _ { return none }
 }

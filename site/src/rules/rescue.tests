@@ -1,4 +1,4 @@
-import ./helpers { picture_of }
+import ./helpers { design_of }
 import ./model { speckled }
 import ./picture { to_text }
 import ./shelf { fresh_picture }
@@ -29,12 +29,12 @@ test "every sound picture is kept in order, whatever its id, and the rest are co
   items: List<Item>,
   next_id: Id,
 ) {
-  var texts = List<Text>(), sound = List<(Text, Picture)>()
+  var texts = List<Text>(), sound = List<(Text, Design)>()
   for item in items {
     match item {
       :sound(id, seed) => {
         picture = speckled(4, 3, seed)
-        sound.push(("No. {seed}", picture))
+        sound.push(("No. {seed}", Design(picture)))
         texts.push(
           json.object()
             .raw("id", id.text)
@@ -48,7 +48,7 @@ test "every sound picture is kept in order, whatever its id, and the rest are co
   }
 
   shelf = rescue(json.object().raw_list("entries", texts).raw("next_id", next_id.text).finish())
-  kept = shelf.entries.map(entry => (entry.name, entry.picture))
+  kept = shelf.entries.map(entry => (entry.name, entry.design))
   count = items.count(item => item is :damaged(_))
   if sound.is_empty() {
     expect kept == [("Fresh", fresh_picture)] and shelf.loss == Loss { count, is_total: true }
@@ -67,8 +67,20 @@ test "only a repeated id changes, and not to one that a deleted picture had" {
 
 test "cells are kept even if all else is missing" {
   shelf = rescue(`{"entries":[{"rows":["#.","##"]}]}`)
-  expect shelf.entries.map(it => (it.name, it.picture)) == [("", picture_of("#. ##"))]
+  expect shelf.entries.map(it => (it.name, it.design)) == [("", design_of("#. ##"))]
   expect shelf.loss is none
+}
+
+test "a picture whose givens are damaged is kept without them, and the others keep theirs" {
+  damage = each("7", `"##"`, "[]", "[1,2]", `["##","#"]`, `["##","#x"]`, `["###","..."]`)
+  text = `{"next_id":2,"entries":[{"id":0,"name":"A","rows":["#.","##"],"givens":`
+    + damage
+    + `},{"id":1,"name":"B","rows":["#.","##"],"givens":["##",".."]}]}`
+
+  // So the page keeps a copy of the text.
+  expect json.try_decode<Shelf>(text) is none
+  expect rescue(text).entries.map(it => it.design) == [design_of("#. ##"), design_of("Xo ##")]
+  expect rescue(text).loss is none
 }
 
 test "text with no list of pictures is a total loss" {

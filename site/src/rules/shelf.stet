@@ -1,49 +1,69 @@
 // All of someone's pictures, as they're saved in the browser.
 import json { Json }
 
-import ./picture { Picture, blank, parse, to_text }
+import ./design { Design }
+import ./picture { blank, to_text }
 import ./snapshot { Snapshot }
 
 part proofs/shelf
 
-pub const fresh_picture = blank(15, 15)
+pub const fresh_picture = Design(blank(15, 15))
 
 // `steps` has the picture's earlier states, oldest first. They're kept in its entry, so that they
 // go wherever it goes, whatever becomes of its id.
-pub data Entry { key id: Int, name: Text, picture: Picture, steps: List<Snapshot> = [] }
+pub data Entry { key id: Int, name: Text, design: Design, steps: List<Snapshot> = [] }
 
 pub fn Entry.title(self) -> Str {
   if @name.is_blank() { "Untitled" } else { @name.trim() }
 }
 
-pub data SavedEntry { id: Int, name: Text, rows: List<Text>, steps: List<Snapshot> = [] }
+pub data SavedEntry {
+  id: Int,
+  name: Text,
+  rows: List<Text>,
+  givens: List<Text>?,
+  steps: List<Snapshot> = [],
+}
 
 pub Entry is StandIn {
   is_lossless = true
 
   fn stand_in(self) -> SavedEntry {
-    SavedEntry { id: @id, name: @name, rows: to_text(@picture), steps: @steps }
+    SavedEntry {
+      id: @id,
+      name: @name,
+      rows: to_text(@design.picture),
+      givens: @design.givens_text(),
+      steps: @steps,
+    }
   }
 
   fn from_stand_in(take saved: SavedEntry) -> Entry? {
-    Entry { id: saved.id, name: saved.name, picture: try parse(saved.rows), steps: saved.steps }
+    Entry {
+      id: saved.id,
+      name: saved.name,
+      design: try Design.parse(saved.rows, saved.givens),
+      steps: saved.steps,
+    }
   }
 }
 
 // What a backup keeps of an entry.
-pub data Work { name: Text, picture: Picture }
+pub data Work { name: Text, design: Design }
 
-pub fn Entry.work(self) -> Work { Work { name: @name, picture: @picture } }
+pub fn Entry.work(self) -> Work { Work { name: @name, design: @design } }
 
-pub data SavedWork { name: Text, rows: List<Text> }
+pub data SavedWork { name: Text, rows: List<Text>, givens: List<Text>? }
 
 pub Work is StandIn {
   is_lossless = true
 
-  fn stand_in(self) -> SavedWork { SavedWork { name: @name, rows: to_text(@picture) } }
+  fn stand_in(self) -> SavedWork {
+    SavedWork { name: @name, rows: to_text(@design.picture), givens: @design.givens_text() }
+  }
 
   fn from_stand_in(take saved: SavedWork) -> Work? {
-    Work { name: saved.name, picture: try parse(saved.rows) }
+    Work { name: saved.name, design: try Design.parse(saved.rows, saved.givens) }
   }
 }
 
@@ -67,8 +87,8 @@ pub Shelf is Json
 // Every picture is read back as it was saved, with its name, its id and its place in the order.
 pub proof fn reads_back(shelf: Shelf) { claim json.try_decode<Shelf>(json.encode(shelf)) == shelf }
 
-pub fn Shelf.new(name: Str, picture: Picture) -> Shelf {
-  Shelf { entries: [Entry { id: 0, name, picture }], next_id: 1 }
+pub fn Shelf.new(name: Str, design: Design) -> Shelf {
+  Shelf { entries: [Entry { id: 0, name, design }], next_id: 1 }
 }
 
 // Shelves entries whose ids can't be trusted. Each keeps its id unless an earlier one has it, since
@@ -104,12 +124,12 @@ pub fn Shelf.mended(found: [Entry], next_id: Int) -> Shelf {
   Shelf { entries, next_id: free_id }
 }
 
-pub fn Shelf.add(edit self, name: Str, picture: Picture) {
+pub fn Shelf.add(edit self, name: Str, design: Design) {
   // Starting a picture never replaces another.
   claim @entries[1..] == old @entries
-  claim @entries[0] == Entry { id: old @next_id, name, picture }
+  claim @entries[0] == Entry { id: old @next_id, name, design }
 
-  @entries.insert(0, Entry { id: @next_id, name, picture })
+  @entries.insert(0, Entry { id: @next_id, name, design })
   @next_id += 1
 }
 
@@ -122,25 +142,25 @@ pub fn Shelf.restore(edit self, works: [Work]) -> Int {
 
   // Just those that weren't here before follow them, in order, with no steps.
   spec missing = works.filter(work => every entry in old @entries {
-    entry.name != work.name or entry.picture != work.picture
+    entry.name != work.name or entry.design != work.design
   })
 
   claim result == missing.size
   claim every at, work in missing {
     @entries[old @entries.size + at]
-      == Entry { id: @entries[old @entries.size + at].id, name: work.name, picture: work.picture }
+      == Entry { id: @entries[old @entries.size + at].id, name: work.name, design: work.design }
   }
 
   // Whether it was added or skipped, every picture is here exactly as it was saved.
   claim every work in works {
-    any entry in @entries { entry.name == work.name and entry.picture == work.picture }
+    any entry in @entries { entry.name == work.name and entry.design == work.design }
   }
 
   added = works.filter(
-    work => not @entries.any(entry => entry.name == work.name and entry.picture == work.picture)
+    work => not @entries.any(entry => entry.name == work.name and entry.design == work.design)
   )
   for work in added {
-    @entries.push(Entry { id: @next_id, name: work.name, picture: work.picture })
+    @entries.push(Entry { id: @next_id, name: work.name, design: work.design })
     @next_id += 1
   }
 
@@ -215,7 +235,7 @@ pub fn Shelf.remove(edit self, id: Int) {
   claim every entry in @entries { entry.id != id }
   spec rest = others(old @entries, id)
   claim if rest.is_empty() {
-    @entries == [Entry { id: old @next_id, name: "", picture: fresh_picture }]
+    @entries == [Entry { id: old @next_id, name: "", design: fresh_picture }]
   } else {
     @entries == rest
   }

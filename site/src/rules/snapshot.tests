@@ -1,14 +1,21 @@
-import ./helpers { picture_of }
-import ./model { speckled }
+import ./helpers { design_of }
+import ./model { speckled, with_some_givens }
 
 test "a picture comes back from its snapshot" (width: Side, height: Side, seed: u32) {
   picture = speckled(width, height, seed)
-  expect unpacked(packed(picture)) == picture
+  for design in [Design(picture), with_some_givens(picture, seed)] {
+    expect unpacked(packed(design)) == design
+  }
 }
 
 // Snapshots are saved, so their layout mustn't change.
 test "a row's first cell is its lowest bit" {
-  expect packed(picture_of("##......# ..#......")) == codec.base64([9, 2, 3, 1, 0, 0, 4, 0, 0, 0])
+  expect packed(design_of("##......# ..#......")) == codec.base64([9, 2, 3, 1, 0, 0, 4, 0, 0, 0])
+}
+
+test "the givens follow the cells" {
+  expect packed(design_of("X# .o"))
+    == codec.base64([2, 2, 3, 0, 0, 0, 0, 0, 0, 0, 1, 0, 0, 0, 2, 0, 0, 0])
 }
 
 test "a damaged snapshot is refused" {

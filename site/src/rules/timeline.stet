@@ -1,5 +1,5 @@
 // The open picture, and the states that Undo and Redo can bring back.
-import ./picture { Picture }
+import ./design { Design }
 import ./shelf { Entry }
 import ./snapshot { Snapshot, packed, unpacked }
 
@@ -9,7 +9,7 @@ const steps_saved = 20
 // Both lists end with the state that's nearest to `now`.
 pub type Timeline {
   pub readonly id: Int,
-  pub readonly now: Picture,
+  pub readonly now: Design,
   pub readonly past: List<Snapshot>,
   pub readonly future: List<Snapshot> = [],
 }
@@ -19,34 +19,34 @@ pub type Timeline {
 // A damaged step is passed over.
 pub fn Timeline.of(entry: Entry) -> Timeline {
   // It starts with that picture's own steps, and no others.
-  claim result.id == entry.id and result.now == entry.picture and result.future.is_empty()
+  claim result.id == entry.id and result.now == entry.design and result.future.is_empty()
   claim result.past == entry.steps.filter(step => unpacked(step) is not none)
 
   past = entry.steps.filter(step => unpacked(step) is not none)
-  Timeline { id: entry.id, now: entry.picture, past }
+  Timeline { id: entry.id, now: entry.design, past }
 }
 
 pub fn Timeline.to_entry(self, name: Str) -> Entry {
   // The last 20 steps are saved with the picture, and saving takes none from the open one.
-  claim result.id == @id and result.name == name and result.picture == @now
+  claim result.id == @id and result.name == name and result.design == @now
   claim result.steps == @past.last_items(20)
   claim @leads_to(result)
 
-  Entry { id: @id, name, picture: @now, steps: @past.last_items(steps_saved) }
+  Entry { id: @id, name, design: @now, steps: @past.last_items(steps_saved) }
 }
 
 // It still does if the entry has been renamed, or has given up steps to make room.
 pub fn Timeline.leads_to(self, entry: Entry) -> Bool {
-  entry.id == @id and entry.picture == @now and entry.steps == @past.last_items(entry.steps.size)
+  entry.id == @id and entry.design == @now and entry.steps == @past.last_items(entry.steps.size)
 }
 
-pub fn Timeline.record(edit self, picture: Picture) {
+pub fn Timeline.record(edit self, design: Design) {
   // The only step that a change adds is the picture as it was.
-  claim @id == old @id and @now == picture and @future.is_empty()
+  claim @id == old @id and @now == design and @future.is_empty()
   claim @past == (old @past + [packed(old @now)]).last_items(200)
 
   @past = (@past + [packed(@now)]).last_items(steps_while_open)
-  @now = picture
+  @now = design
   @future.clear()
 }
 

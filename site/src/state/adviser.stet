@@ -4,7 +4,6 @@ import worker
 
 import ../rules/advice { Advice, Suggestion }
 import ../rules/grid { Cell }
-import ../rules/picture { flipped }
 import ../rules/puzzle { Puzzle }
 import ./studio
 
@@ -53,5 +52,5 @@ pub fn consider(cell: Cell?) { @considered = cell }
 pub fn accept(suggestion: Suggestion) {
   if not @best.has(suggestion) { return }
   @considered = none
-  studio.change(picture => flipped(picture, suggestion.cell))
+  studio.change(design => design.flipped(suggestion.cell))
 }

@@ -1,7 +1,8 @@
 // The painting commands. One table feeds the buttons, their tooltips and the keys.
 import widgets/shortcuts
 
-import ../rules/edits { inverted, shifted }
+import ../rules/design { Design }
+import ../rules/edits { inverted }
 import ../rules/picture { blank }
 import ./studio
 
@@ -32,11 +33,11 @@ pub fn run(command: Command) {
     :mirror => studio.toggle_mirror()
     :undo => studio.step_back()
     :redo => studio.step_forward()
-    :move_left => studio.change(picture => shifted(picture, -1, 0))
-    :move_right => studio.change(picture => shifted(picture, 1, 0))
-    :move_up => studio.change(picture => shifted(picture, 0, -1))
-    :move_down => studio.change(picture => shifted(picture, 0, 1))
-    :invert => studio.change(inverted)
-    :clear => studio.change(picture => blank(picture.width, picture.height))
+    :move_left => studio.change(design => design.shifted(-1, 0))
+    :move_right => studio.change(design => design.shifted(1, 0))
+    :move_up => studio.change(design => design.shifted(0, -1))
+    :move_down => studio.change(design => design.shifted(0, 1))
+    :invert => studio.change(design => design.with_picture(inverted(design.picture)))
+    :clear => studio.change(design => Design(blank(design.picture.width, design.picture.height)))
   }
 }

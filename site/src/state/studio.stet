@@ -3,7 +3,7 @@ import json
 import storage
 
 import ../rules/design { Design }
-import ../rules/edits { flooded, resized }
+import ../rules/edits { flooded }
 import ../rules/grid { Cell, Side }
 import ../rules/picture { Picture }
 import ../rules/puzzle { Puzzle }
@@ -27,21 +27,21 @@ pub live loss = @saved.value.loss
 pub live entries = @saved.value.entries
 pub live open_entry = @entries[0]
 
-// The picture without the stroke that's under way.
-live kept = @open_entry.picture
+// The picture and its givens, without the stroke that's under way.
+live kept = @open_entry.design
 
 var history = Timeline.of(@open_entry)
 var stroke: Stroke<Bool>? = none
 
 // The picture from before it was resized, for as long as only its size has changed.
-var uncropped: Picture? = none
+var uncropped: Design? = none
 
 pub var tool = Tool.pen
 pub var is_mirrored = false
 pub var is_plain_view = false
 
 // All that the page shows comes from this, so nothing can lag behind the picture.
-pub live current = Puzzle(Design(@stroke?.grid else @kept))
+pub live current = Puzzle(if @stroke is some(stroke) { stroked(stroke) } else { @kept })
 
 pub live can_undo = not @history.past.is_empty()
 pub live can_redo = not @history.future.is_empty()
@@ -50,7 +50,7 @@ pub live can_redo = not @history.future.is_empty()
 tested claim @history.id == @open_entry.id and @history.now == @kept
 
 fn read_fallback() -> Shelf {
-  fresh = Shelf("Time for tea", samples.teacup)
+  fresh = Shelf("Time for tea", Design(samples.teacup))
   rescued(Storage.get(:unsent, shelf_key) else return fresh, fresh)
 }
 
@@ -70,14 +70,14 @@ pub fn set_plain_view(is_on: Bool) { @is_plain_view = is_on }
 // A stroke that begins on a filled cell erases. Nothing is saved until it ends.
 pub fn begin_stroke(cell: Cell, always_erases: Bool) {
   end_stroke()
-  is_filling = not always_erases and not @kept.at(cell)
-  picture = if @tool == :bucket { poured(cell, is_filling) } else { @kept }
+  is_filling = not always_erases and not @kept.picture.at(cell)
+  picture = if @tool == :bucket { poured(cell, is_filling) } else { @kept.picture }
   @stroke = Stroke(picture, cell, is_filling, is_mirrored: @is_mirrored)
 }
 
 fn poured(cell: Cell, is_filling: Bool) -> Picture {
-  one_side = flooded(@kept, cell, is_filling)
-  if @is_mirrored { flooded(one_side, @kept.opposite(cell), is_filling) } else { one_side }
+  one_side = flooded(@kept.picture, cell, is_filling)
+  if @is_mirrored { flooded(one_side, one_side.opposite(cell), is_filling) } else { one_side }
 }
 
 pub fn extend_stroke(cell: Cell) {
@@ -85,13 +85,15 @@ pub fn extend_stroke(cell: Cell) {
 }
 
 pub fn end_stroke() {
-  if @stroke.take() is some(ended) { keep(ended.grid) }
+  if @stroke.take() is some(ended) { keep(stroked(ended)) }
 }
+
+fn stroked(stroke: Stroke<Bool>) -> Design { @kept.with_picture(stroke.grid) }
 
 pub fn abandon_stroke() { @stroke = none }
 
 // Makes a change that Undo takes back as one step.
-pub fn change(changed: fn(Picture) -> Picture) {
+pub fn change(changed: fn(Design) -> Design) {
   end_stroke()
   keep(changed(@kept))
 }
@@ -101,16 +103,16 @@ pub fn change(changed: fn(Picture) -> Picture) {
 pub fn resize(width: Side, height: Side) {
   end_stroke()
   whole = @uncropped else @kept
-  sized = resized(whole, width, height)
+  sized = whole.resized(width, height)
   keep(sized)
 
   // Saving can bring in another tab's picture.
   if @kept == sized { @uncropped = whole }
 }
 
-fn keep(picture: Picture) {
-  if picture == @kept { return }
-  @history.record(picture)
+fn keep(design: Design) {
+  if design == @kept { return }
+  @history.record(design)
   save_history()
 }
 
@@ -139,7 +141,7 @@ pub fn rename(name: Str) {
   save(it => it.rename(id, name))
 }
 
-pub fn start(name: Str, picture: Picture) { save(it => it.add(name, picture)) }
+pub fn start(name: Str, design: Design) { save(it => it.add(name, design)) }
 
 pub fn open(id: Int) { save(it => it.open(id)) }
 

@@ -2,7 +2,7 @@ import json
 import test_tabs { open_tab, role, wait }
 
 import ../helpers { cells_in, drag, open_with, point_at, row_clues, saved_picture, verdict }
-import ../rules/helpers as rule_helpers { picture_of }
+import ../rules/helpers as rule_helpers { design_of, picture_of }
 import ../rules/shelf { Entry }
 import ../rules/snapshot { packed }
 
@@ -37,21 +37,21 @@ test "each of several pictures comes back after a reload, with its own name and 
 
 test "a change goes to its own picture, even if another tab has just started one unheard" {
   tab = open_with("##. ..#")
-  var theirs = Shelf("Test card", picture_of("##. ..#"))
-  theirs.add("Theirs", picture_of("#. ##"))
+  var theirs = Shelf("Test card", design_of("##. ..#"))
+  theirs.add("Theirs", design_of("#. ##"))
   tab.store(:unsent, "shelf", json.encode(theirs), is_heard: false)
   tab.press("i")
 
-  var expected = Shelf("Test card", picture_of("..# ##."))
-  expected.update(Entry { ..expected.entries[0], steps: [packed(picture_of("##. ..#"))] })
-  expected.add("Theirs", picture_of("#. ##"))
+  var expected = Shelf("Test card", design_of("..# ##."))
+  expected.update(Entry { ..expected.entries[0], steps: [packed(design_of("##. ..#"))] })
+  expected.add("Theirs", design_of("#. ##"))
   expect tab.stored(:unsent, "shelf") == json.encode(expected)
 }
 
 test "resizing never carries one picture over to another that a second tab has started" {
   tab = open_with("##. ..#")
-  var theirs = Shelf("Test card", picture_of("##. ..#"))
-  theirs.add("Theirs", picture_of("#. ##"))
+  var theirs = Shelf("Test card", design_of("##. ..#"))
+  theirs.add("Theirs", design_of("#. ##"))
   tab.store(:unsent, "shelf", json.encode(theirs), is_heard: false)
   tab.type("Width", "5")
   tab.type("Height", "4")

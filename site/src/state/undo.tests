@@ -5,6 +5,7 @@ import test_tabs { BrowserTab, open_tab, role, wait }
 import ../helpers {
   cells_in, choose_tool, drag, open_with, own_names, pick, saved_picture, saved_text,
 }
+import ../rules/design { Design }
 import ../rules/picture { Picture }
 import ../rules/samples
 import ../rules/snapshot { packed }
@@ -127,9 +128,9 @@ test "a rename that's only heard of at the next change takes no steps either" {
 test "deleting a picture leaves none of its steps in the browser" {
   tab = open_tab("/")
   tab.press("i")
-  expect saved_text(tab).contains(packed(samples.teacup))
+  expect saved_text(tab).contains(packed(Design(samples.teacup)))
   for label in ["Pictures", "Delete Time for tea", "Delete"] { tab.click(label) }
-  expect not saved_text(tab).contains(packed(samples.teacup))
+  expect not saved_text(tab).contains(packed(Design(samples.teacup)))
   expect tab.stored_keys(:unsent) == ["shelf"]
 }
 
@@ -151,7 +152,7 @@ test "two pictures with the same id and the same cells still have their own step
 test "a damaged step costs neither the picture nor its other steps" {
   tab = open_with_dot()
   tab.press("d")
-  second_step = `"` + packed(saved_picture(tab)) + `"`
+  second_step = `"` + packed(Design(saved_picture(tab))) + `"`
   tab.press("d")
   tab.store(:unsent, "shelf", saved_text(tab).replace(second_step, each(`"junk"`, "7")))
   tab.reload()

@@ -4,7 +4,6 @@ import uploads { FileButton }
 import widgets/dialog { Dialog }
 
 import ../rules/design { Design }
-import ../rules/picture { Picture }
 import ../rules/puzzle { Puzzle }
 import ../rules/samples
 import ../rules/shelf { Entry, fresh_picture }
@@ -52,7 +51,7 @@ view Library(on.choose, on.close) {
         <li class.current={entry.id == studio.open_entry.id}>
           <Tile
             name={entry.title()}
-            picture={entry.picture}
+            design={entry.design}
             aria-label="Open {entry.title()}"
             on.click={
               studio.open(entry.id)
@@ -75,10 +74,10 @@ view Library(on.choose, on.close) {
         <li>
           <Tile
             name={name}
-            picture={picture}
+            design={Design(picture)}
             aria-label="Start from {name}"
             on.click={
-              studio.start(name, picture)
+              studio.start(name, Design(picture))
               on.choose()
             }
           />
@@ -125,13 +124,13 @@ fn ask_to_delete(entry: Entry) {
   if is_sure { studio.delete(entry.id) }
 }
 
-view Tile(name: Str, picture: Picture, ...button) {
+view Tile(name: Str, design: Design, ...button) {
   <button class="plain tile" ...>
-    <Thumbnail picture={picture} class="thumbnail" aria-hidden="true"/>
+    <Thumbnail picture={design.picture} class="thumbnail" aria-hidden="true"/>
     <strong class="name">"{name} "</strong>
-    <small class="muted">"{picture.width} × {picture.height} "</small>
+    <small class="muted">"{design.picture.width} × {design.picture.height} "</small>
     <small>
-      match Puzzle(Design(picture)).verdict() {
+      match Puzzle(design).verdict() {
         :unpainted => "Blank"
         :stuck(undecided) => <span class="warning">"{undecided} undecided"</span>
         :ready(difficulty) => <Grade difficulty={difficulty}/>
