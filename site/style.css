@@ -14,6 +14,7 @@
   --orange: #ee7a12;
   --green: #1d8a57;
   --blue: #2563d9;
+  --given: #6b2fb3;
 }
 
 html, body { background: var(--table) }
@@ -55,7 +56,7 @@ h1, h2 { font-family: var(--font-heading) }
 }
 
 /* The cards change during a stroke. If the page's size followed them, the grid would jump. */
-.steady { align-content: start; min-height: 38rem }
+.steady { align-content: start; min-height: 43rem }
 html { scrollbar-gutter: stable }
 
 .desk, aside > section {

@@ -2,9 +2,21 @@
 import json
 import test_tabs { BrowserTab, css, open_tab }
 
+import ./rules/design { Design }
 import ./rules/drawing { cell_size, middle }
+import ./rules/helpers as rule_helpers { giving }
 import ./rules/picture { Picture }
+import ./rules/samples
 import ./rules/shelf { Shelf }
+
+pub fn open_design(design: Design) -> BrowserTab {
+  tab = open_tab("/")
+  tab.store(:unsent, "shelf", json.encode(Shelf("Time for tea", design)))
+  tab.reload()
+  tab
+}
+
+pub fn given_teacup() -> Design { giving(samples.teacup, [(4, 0), (7, 0)]) }
 
 // Opens the page with this picture saved. Spaces separate its rows.
 pub fn open_with(picture: Str) -> BrowserTab {
@@ -39,6 +51,11 @@ pub fn cells_in(tab: BrowserTab, selector: Str) -> Text {
       "{(try x.to_int()) / cell_size},{(try y.to_int()) / cell_size}"
     })
     .join(" ")
+}
+
+// The solid givens, and then the dots.
+pub fn givens_on(tab: BrowserTab, board: Str = ".desk") -> (Text, Text) {
+  (cells_in(tab, "{board} .given-ink"), cells_in(tab, "{board} .given-dots"))
 }
 
 pub fn row_clues(tab: BrowserTab, board: Str = ".desk") -> Text {

@@ -37,6 +37,10 @@
 .bare { fill: var(--paper) }
 .ink { fill: var(--ink) }
 .dots { fill: none; stroke: #8a909c; stroke-width: 3.5; stroke-linecap: round }
+.given-ink { fill: var(--given) }
+.given-dots { fill: none; stroke: var(--given); stroke-width: 6; stroke-linecap: round }
+.given-frames { fill: none; stroke: var(--given); stroke-width: 1.4 }
+.given-frames.on-ink { stroke: var(--paper) }
 .fine-lines { fill: none; stroke: #9aa0ab; stroke-width: 0.4 }
 .heavy-lines { fill: none; stroke: #667084; stroke-width: 1 }
 .solved .ink { animation: reveal 1.6s }

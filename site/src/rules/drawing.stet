@@ -10,6 +10,8 @@ pub const cell_size = 20
 const number_height = 13
 const margin = 3
 
+const frame_inset = 3
+
 // No screen is this many cells across.
 const farthest_cell = 10_000
 
@@ -118,6 +120,12 @@ pub fn squares(cells: [Cell]) -> Text { at_each(cells, "h{cell_size}v{cell_size}
 
 // Lines of no length, which round caps turn into dots.
 pub fn dots(cells: [Cell]) -> Text { at_each(cells, "m{middle(0)} {middle(0)}h0") }
+
+// Squares that stand just inside their cells' edges.
+pub fn frames(cells: [Cell]) -> Text {
+  side = cell_size - 2 * frame_inset
+  at_each(cells, "m{frame_inset} {frame_inset}h{side}v{side}h-{side}z")
+}
 
 fn at_each(cells: [Cell], shape: Str) -> Text {
   cells.map(cell => "M{cell.x * cell_size} {cell.y * cell_size} {shape}").join("")

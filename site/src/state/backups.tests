@@ -1,6 +1,8 @@
+import json
 import test_tabs { BrowserTab, becomes_true, css, open_tab, role, wait }
 
-import ../helpers { cells_in, drag, own_names, pick, saved_text }
+import ../helpers { cells_in, drag, given_teacup, open_design, own_names, pick, saved_text }
+import ../rules/picture { to_text }
 
 with test_tabs
 
@@ -64,4 +66,26 @@ test "a damaged picture in a backup doesn't hide the rest, and is warned of unti
   expect not tab.is_visible(role(:alert))
   tab.reload()
   expect own_names(tab) == ["C", "Time for tea", "A"]
+}
+
+test "a backup has the givens, and a picture is skipped only if they match too" {
+  set_time_limit(120s)
+  tab = open_design(given_teacup())
+  for label in ["Pictures", "Save a backup", "Close", "Remove givens", "Pictures"] {
+    tab.click(label)
+  }
+
+  expect becomes_true(20s, () => tab.downloads().size == 1)
+  file = tab.downloads()[0]
+  expect open_backup(tab, file.body) == "1 added, 0 skipped as already here, 0 couldn't be read."
+  expect tab.texts(css(".own .tile"))
+    == ["Time for tea 15 × 15 16 undecided", "Time for tea 15 × 15 ★★☆☆ Moderate"]
+
+  older = json.fill(
+    `{"kind":"Picture Logic backup","pictures":[{"name":"Time for tea","rows":?}]}`,
+    to_text(given_teacup().picture),
+  )
+  for text in [file.body, concat([older])] {
+    expect open_backup(tab, text) == "0 added, 1 skipped as already here, 0 couldn't be read."
+  }
 }

@@ -9,6 +9,7 @@ import ./studio
 pub table Command | label: Str   | keys: Str     | hint: Str {
   pen             | "Pen"        | "p"           | "P"
   bucket          | "Bucket"     | "b"           | "B"
+  give            | "Give"       | "g"           | "G"
   mirror          | "Mirror"     | "m"           | "M"
   undo            | "Undo"       | "mod+z"       | "Ctrl/⌘ Z"
   redo            | "Redo"       | "mod+shift+z" | "Ctrl/⌘ Shift Z"
@@ -30,6 +31,7 @@ pub fn run(command: Command) {
   match command {
     :pen => studio.choose_tool(:pen)
     :bucket => studio.choose_tool(:bucket)
+    :give => studio.choose_tool(:give)
     :mirror => studio.toggle_mirror()
     :undo => studio.step_back()
     :redo => studio.step_forward()

@@ -13,7 +13,7 @@ import ../rules/shelf { Shelf, Work }
 import ../rules/stroke { Stroke }
 import ../rules/timeline { Timeline }
 
-pub type Tool = pen | bucket
+pub type Tool = pen | bucket | give
 
 const shelf_key = "shelf"
 
@@ -31,6 +31,8 @@ pub live open_entry = @entries[0]
 live kept = @open_entry.design
 
 var history = Timeline.of(@open_entry)
+
+// It's over the givens' mask if the tool is Give, and otherwise over the picture.
 var stroke: Stroke<Bool>? = none
 
 // The picture from before it was resized, for as long as only its size has changed.
@@ -61,18 +63,24 @@ fn catch_up() {
 
 pub fn dismiss_loss() { save(it => it.loss = none) }
 
-pub fn choose_tool(chosen: Tool) { @tool = chosen }
+pub fn choose_tool(chosen: Tool) {
+  // A stroke either paints or gives, so it can't go on from one to the other.
+  if (chosen == :give) != (@tool == :give) { end_stroke() }
+  @tool = chosen
+}
 
 pub fn toggle_mirror() { @is_mirrored = not @is_mirrored }
 
 pub fn set_plain_view(is_on: Bool) { @is_plain_view = is_on }
 
-// A stroke that begins on a filled cell erases. Nothing is saved until it ends.
+// A stroke that begins on a filled cell erases, and with Give, one that begins on a given takes
+// givens back. Nothing is saved until it ends.
 pub fn begin_stroke(cell: Cell, always_erases: Bool) {
   end_stroke()
-  is_filling = not always_erases and not @kept.picture.at(cell)
-  picture = if @tool == :bucket { poured(cell, is_filling) } else { @kept.picture }
-  @stroke = Stroke(picture, cell, is_filling, is_mirrored: @is_mirrored)
+  before = if @tool == :give { @kept.mask() } else { @kept.picture }
+  is_filling = not always_erases and not before.at(cell)
+  grid = if @tool == :bucket { poured(cell, is_filling) } else { before }
+  @stroke = Stroke(grid, cell, is_filling, is_mirrored: @is_mirrored)
 }
 
 fn poured(cell: Cell, is_filling: Bool) -> Picture {
@@ -81,14 +89,20 @@ fn poured(cell: Cell, is_filling: Bool) -> Picture {
 }
 
 pub fn extend_stroke(cell: Cell) {
-  if @tool == :pen and edit @stroke is some(stroke) { stroke.extend_to(cell) }
+  if @tool != :bucket and edit @stroke is some(stroke) { stroke.extend_to(cell) }
 }
 
 pub fn end_stroke() {
   if @stroke.take() is some(ended) { keep(stroked(ended)) }
 }
 
-fn stroked(stroke: Stroke<Bool>) -> Design { @kept.with_picture(stroke.grid) }
+fn stroked(stroke: Stroke<Bool>) -> Design {
+  if @tool == :give {
+    Design.of(@kept.picture, stroke.grid)
+  } else {
+    @kept.with_picture(stroke.grid)
+  }
+}
 
 pub fn abandon_stroke() { @stroke = none }
 
@@ -97,6 +111,8 @@ pub fn change(changed: fn(Design) -> Design) {
   end_stroke()
   keep(changed(@kept))
 }
+
+pub fn remove_givens() { change(design => Design(design.picture)) }
 
 // A keyboard passes through other sizes on its way to the one that's wanted, so each size is cut
 // from the same picture.

@@ -1,7 +1,7 @@
 // The parts that every board is drawn from.
 import ../rules/drawing {
-  Frame, Label, cell_size, clue_boxes, column_band, column_labels, dots, grid_lines, row_band,
-  row_labels, squares,
+  Frame, Label, cell_size, clue_boxes, column_band, column_labels, dots, frames, grid_lines,
+  row_band, row_labels, squares,
 }
 import ../rules/grid { Cell }
 import ../rules/picture { Clues, Picture }
@@ -59,6 +59,16 @@ pub view Ink(cells: [Cell]) { <path class="ink" d={squares(cells)}/> }
 pub view MarkedCells(marks: Marks) {
   <Ink cells={marks.cells_with(:filled)}/>
   <path class="dots" d={dots(marks.cells_with(:blank))}/>
+}
+
+// A frame tells a given from any other mark, even to someone who can't see its color.
+pub view GivenCells(printed: Marks) {
+  (filled, blank) = (printed.cells_with(:filled), printed.cells_with(:blank))
+
+  <path class="given-ink" d={squares(filled)}/>
+  <path class="given-dots" d={dots(blank)}/>
+  <path class="given-frames on-ink" d={frames(filled)}/>
+  <path class="given-frames" d={frames(blank)}/>
 }
 
 // Hatching shows over both ink and paper, and doesn't depend on seeing its color.

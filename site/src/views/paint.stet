@@ -4,7 +4,8 @@ import icons { Icon }
 import ../rules/drawing { Frame, squares }
 import ../state/adviser
 import ../state/studio
-import ./board { ClueNumbers, GridLines, Ink, Shading, Thumbnail }
+import ./board { ClueNumbers, GivenCells, GridLines, Ink, Shading, Thumbnail }
+import ./givens { GivensCard }
 import ./suggestions { Pins, SuggestionsCard }
 import ./surface { Surface }
 import ./toolbar { Toolbar }
@@ -19,6 +20,7 @@ pub view PaintScreen(on.print, on.try_it) {
         frame={Frame.roomy(studio.current.clues)}
         clues={studio.current.clues}
         inked={studio.current.design.picture}
+        givens={studio.current.design.mask()}
         on.press={studio.begin_stroke(value.cell, value.is_secondary)}
         on.move={studio.extend_stroke(value)}
         on.release={studio.end_stroke()}
@@ -26,7 +28,10 @@ pub view PaintScreen(on.print, on.try_it) {
       >
         <ClueNumbers clues={studio.current.clues}/>
         <Ink cells={studio.current.design.picture.cells_with(true)}/>
-        if not studio.is_plain_view { <Shading cells={adviser.shaded}/> }
+        if not studio.is_plain_view {
+          <Shading cells={adviser.shaded}/>
+          <GivenCells printed={studio.current.design.printed()}/>
+        }
         <path class="would-settle" d={squares(adviser.would_settle)}/>
         <GridLines clues={studio.current.clues}/>
         if not studio.is_plain_view { <Pins/> }
@@ -35,12 +40,14 @@ pub view PaintScreen(on.print, on.try_it) {
         match studio.tool {
           :pen => "Drag to paint. Start on a filled cell to erase."
           :bucket => "Press a blank area to fill it, or a filled one to erase it."
+          :give => "Drag to give cells to the reader. Start on a given to take givens back."
         }
         <span class="wide-only">" Or use the arrow keys and Space."</span>
       </footer>
     </section>
     <aside class="steady">
       <VerdictCard puzzle={studio.current} is_plain={studio.is_plain_view}/>
+      <GivensCard/>
       match studio.current.verdict() {
         :unpainted => <TipsCard/>
         :stuck(_) => <SuggestionsCard/>

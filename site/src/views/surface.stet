@@ -1,4 +1,5 @@
 // A board that can be drawn on with a mouse, a finger or the keyboard.
+import ../rules/design { Mask }
 import ../rules/drawing { Frame, column_band, row_band, squares }
 import ../rules/grid { Cell }
 import ../rules/picture { Clues, Picture }
@@ -25,6 +26,7 @@ pub view Surface(
   frame: Frame,
   clues: Clues,
   inked: Picture,
+  givens: Mask,
   on.press: Press,
   on.move: Cell,
   on.release,
@@ -125,6 +127,7 @@ pub view Surface(
     </Board>
     <p class="sr-only" aria-live={if @is_pointed_at { "off" } else { "polite" }}>
       "{@shown_cursor.name()}, {if inked.at(@shown_cursor) { "filled" } else { "not filled" }}"
+      if givens.has(@shown_cursor) and givens.at(@shown_cursor) { ", given" }
     </p>
   </div>
 }

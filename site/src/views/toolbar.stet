@@ -13,6 +13,7 @@ pub view Toolbar() {
     <Tool command={:bucket} aria-pressed={studio.tool == :bucket}>
       <Icon name={icons.paint_bucket}/>
     </Tool>
+    <Tool command={:give} aria-pressed={studio.tool == :give}><Icon name={icons.gift}/></Tool>
     <span class="divider"></span>
     <Tool command={:mirror} aria-pressed={studio.is_mirrored}>
       <Icon name={icons.square_split_horizontal}/>

@@ -33,6 +33,7 @@ pub view TryScreen() {
         frame={Frame.snug(studio.current.clues)}
         clues={studio.current.clues}
         inked={attempt.filled}
+        givens={studio.current.design.mask()}
         on.press={attempt.begin_stroke(value.cell, if value.is_secondary { :blank } else { @mark })}
         on.move={attempt.extend_stroke(value)}
         on.release={attempt.end_stroke()}
