@@ -6,6 +6,7 @@
   background: white;
   color: black;
 
+  .dots { stroke: black; stroke-width: 6 }
   .fine-lines { stroke: #777 }
   .heavy-lines { stroke: #333 }
 }

@@ -121,6 +121,12 @@ pub fn squares(cells: [Cell]) -> Text { at_each(cells, "h{cell_size}v{cell_size}
 // Lines of no length, which round caps turn into dots.
 pub fn dots(cells: [Cell]) -> Text { at_each(cells, "m{middle(0)} {middle(0)}h0") }
 
+// These stand in for `dots` on a canvas, which draws no line that has no length.
+pub fn discs(cells: [Cell], radius: Int) -> Text {
+  (arc, across) = ("a{radius} {radius} 0 0 0", 2 * radius)
+  at_each(cells, "m{middle(0) - radius} {middle(0)}{arc} {across} 0{arc} -{across} 0")
+}
+
 // Squares that stand just inside their cells' edges.
 pub fn frames(cells: [Cell]) -> Text {
   side = cell_size - 2 * frame_inset

@@ -1,7 +1,9 @@
 // Saves the puzzle or its answer as a PNG, to place in a newsletter's own layout.
 import browser
 
-import ../rules/drawing { Frame, Label, clue_boxes, column_labels, grid_lines, row_labels, squares }
+import ../rules/drawing {
+  Frame, Label, clue_boxes, column_labels, discs, grid_lines, row_labels, squares,
+}
 import ../rules/grid { Cell }
 import ../rules/picture { Clues }
 import ../rules/puzzle { Puzzle }
@@ -12,30 +14,51 @@ const scale = 4
 // "Draft" has a band of its own along the top, since the corner between the clues can be tiny.
 const draft_band = 24
 
+const dot_radius = 3
+
 pub type Figure = puzzle | answer
 
 pub fn save_picture(puzzle: Puzzle, figure: Figure) {
-  // Both figures are drawn from the picture's own clues, and only the answer from any of its cells.
-  claim before drawn(clues, _, _) { clues.describe(puzzle.design.picture) }
-  claim before drawn(_, inked, _) {
+  // Both figures are drawn from the picture's own clues. The answer has just the filled cells, and
+  // the puzzle just the givens.
+  claim before drawn(clues, _, _, _) { clues.describe(puzzle.design.picture) }
+  claim before drawn(_, inked, _, _) {
     every cell: Cell {
-      inked.has(cell) == (figure == :answer and puzzle.design.picture.holds(cell, true))
+      inked.has(cell)
+        == (puzzle.design.picture.holds(cell, true)
+          and (figure == :answer or puzzle.design.is_given(cell)))
+    }
+  }
+
+  claim before drawn(_, _, dotted, _) {
+    every cell: Cell {
+      dotted.has(cell)
+        == (puzzle.design.picture.holds(cell, false)
+          and figure == :puzzle
+          and puzzle.design.is_given(cell))
     }
   }
 
   // Both are marked as drafts just when the puzzle isn't ready.
-  claim before drawn(_, _, is_marked) { is_marked == (puzzle.verdict() is not :ready(_)) }
+  claim before drawn(_, _, _, is_marked) { is_marked == (puzzle.verdict() is not :ready(_)) }
 
   is_draft = puzzle.verdict() is not :ready(_)
-  ink = if figure == :answer { puzzle.design.picture.cells_with(true) } else { [] }
-  blob = await drawn(puzzle.clues, ink, is_draft).convert_to_blob(type: "image/png")
+  printed = puzzle.design.printed()
+  ink = if figure == :answer {
+    puzzle.design.picture.cells_with(true)
+  } else {
+    printed.cells_with(:filled)
+  }
+
+  blanks = if figure == :puzzle { printed.cells_with(:blank) } else { [] }
+  blob = await drawn(puzzle.clues, ink, blanks, is_draft).convert_to_blob(type: "image/png")
   bytes = (await blob.array_buffer()).list()
   suffix = if is_draft { "-draft" } else { "" }
   Files.download(Files.from_bytes("nonogram-{figure.name}{suffix}.png", "image/png", bytes))
 }
 
 // It isn't given the picture, so it can't give the answer away.
-fn drawn(clues: Clues, ink: [Cell], is_draft: Bool) -> OffscreenCanvas {
+fn drawn(clues: Clues, ink: [Cell], blanks: [Cell], is_draft: Bool) -> OffscreenCanvas {
   frame = Frame.snug(clues)
   band = if is_draft { draft_band } else { 0 }
   canvas = OffscreenCanvas(frame.width * scale, (band + frame.height) * scale)
@@ -53,6 +76,7 @@ fn drawn(clues: Clues, ink: [Cell], is_draft: Bool) -> OffscreenCanvas {
 
   pen.translate(-frame.left, band - frame.top)
   pen.fill(Path2D(squares(ink)))
+  pen.fill(Path2D(discs(blanks, dot_radius)))
   rule(pen, clue_boxes(clues), "#999", 0.5)
   write_clues(pen, clues)
   rule(pen, grid_lines(clues, 1), "#777", 0.5)

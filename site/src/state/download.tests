@@ -1,6 +1,7 @@
 import test_tabs { BrowserTab, becomes_true, open_tab }
 
-import ../helpers { open_with, pick }
+import ../helpers { given_teacup, open_design, open_with, pick }
+import ../rules/picture { to_text }
 import ./bitmap { Bitmap }
 import ./scanner { Scan, count_holes, scan }
 
@@ -103,4 +104,14 @@ test "a draft's PNGs are marked, however small it is, and a ready puzzle's aren'
   for smallest in ["#. .#", ".. .."] {
     expect downloaded(open_with(smallest), button, "{file}-draft.png").mark == mark
   }
+}
+
+test "the puzzle's PNG has the givens and no other cell, and the answer's has no dot" {
+  set_time_limit(5m)
+  tab = open_design(given_teacup())
+  question = downloaded(tab, "Puzzle PNG", "nonogram-puzzle.png")
+  answer = downloaded(tab, "Answer PNG", "nonogram-answer.png")
+  expect question.cells == "....#..o......." + " ...............".repeat(14)
+  expect answer.cells == to_text(given_teacup().picture).join(" ")
+  expect question.mark is none and answer.mark is none
 }

@@ -10,9 +10,9 @@ const line_reach = 2
 // The clues are closer than this to the grid, and a mark isn't to the clues.
 const mark_gap = 20
 
-// `cells` has "#" for a black cell, "." for a white one and "?" for any other, with a space between
-// rows. Each clue has the picture of the number in each of its boxes. `mark` is whatever stands
-// above them all.
+// `cells` has "#" for a black cell, "." for a white one, "o" for a dot and "?" for any other, with
+// a space between rows. Each clue has the picture of the number in each of its boxes. `mark` is
+// whatever stands above them all.
 pub data Scan { cells: Text, rows: List<List<Bitmap>>, columns: List<List<Bitmap>>, mark: Bitmap? }
 
 pub fn scan(image: Bitmap) -> Scan {
@@ -57,7 +57,19 @@ fn cell_at(figure: Bitmap, left: Int, top: Int) -> Text {
   (half, inner) = (cell_pixels / 2, cell_pixels - 2 * line_reach)
   is_ruled = figure.at(left, top + half) != white and figure.at(left + half, top) != white
   inside = figure.cropped(left + line_reach, top + line_reach, inner, inner)
-  if inside.is_all(black) { "#" } else if inside.is_all(white) and is_ruled { "." } else { "?" }
+  if inside.is_all(black) { return "#" }
+  if not is_ruled { return "?" }
+  if inside.is_all(white) { "." } else if is_dot(inside) { "o" } else { "?" }
+}
+
+// A dot is black, round and in the middle, and is from a fifth to a half as wide as its cell.
+fn is_dot(cell: Bitmap) -> Bool {
+  span = inked_columns(cell)
+  span == inked_rows(cell)
+    and span.start + span.end == cell.width
+    and cell.width / 5 <= span.size() <= cell.width / 2
+    and cell.at(cell.width / 2, cell.height / 2) == black
+    and cell.at(span.start, span.start) == white
 }
 
 fn numbers_across(strip: Bitmap) -> List<Bitmap> {

@@ -1,6 +1,6 @@
 import test_tabs { becomes_true, css, open_tab }
 
-import ../helpers { cells_in, column_clues, open_with, row_clues }
+import ../helpers { cells_in, column_clues, given_teacup, open_design, open_with, row_clues }
 
 with test_tabs
 
@@ -72,4 +72,21 @@ test "the puzzle and the answer download as two different pictures" {
   [puzzle, answer] = tab.downloads() else panic("there are two")
   expect puzzle.name == "nonogram-puzzle-draft.png" and answer.name == "nonogram-answer-draft.png"
   expect puzzle.body[1..4] == "PNG".bytes and puzzle.body != answer.body
+}
+
+test "the puzzle's sheet shows the givens and explains them, and the answer has just the picture" {
+  tab = open_design(given_teacup())
+  tab.click("Print")
+  expect cells_in(tab, ".preview .puzzle-sheet .ink") == "4,0"
+  expect cells_in(tab, ".preview .puzzle-sheet .dots") == "7,0"
+  expect tab.texts(css(".preview .byline")) == List.filled(2, "15 × 15 ★★☆☆ Moderate")
+  picture = cells_in(tab, ".preview .answer-sheet .ink")
+  expect picture.words().list().size == 118 and tab.count(css(".preview .dots")) == 1
+  tab.type("Put the answer", "Upside down, under the puzzle")
+  expect cells_in(tab, ".preview .small-answer .ink") == picture
+  expect tab.count(css(".preview .dots")) == 1
+  expect tab.has_text(css(".preview .rules"), "one with a dot is blank")
+
+  for label in ["Paint", "Remove givens", "Print"] { tab.click(label) }
+  expect not tab.has_text(css(".preview .rules"), "dot") and tab.count(css(".preview .dots")) == 0
 }

@@ -1,14 +1,22 @@
 // The sheets of paper. The preview and the printout are both drawn by this view.
+import ../rules/design { Design }
 import ../rules/drawing { Frame }
 import ../rules/puzzle { Puzzle }
 import ../state/print_setup
 import ../state/studio
-import ./board { Board, ClueBoxes, ClueNumbers, GridLines, Ink, Thumbnail }
+import ./board { Board, ClueBoxes, ClueNumbers, GridLines, Ink, MarkedCells, Thumbnail }
 import ./verdict { Grade }
 
-pub const how_to_solve =
+const about_clues =
   "The numbers give the lengths of the runs of filled squares in each row and column, in order. "
     + "There's at least one blank square between runs. Fill them in to find the picture."
+
+const about_givens =
+  "Some squares are given to start you off: a solid square is filled, and one with a dot is blank."
+
+pub fn how_to_solve(design: Design) -> Text {
+  if design.givens is none { about_clues } else { "{about_clues} {about_givens}" }
+}
 
 pub view Sheets() {
   setup = print_setup.current
@@ -16,7 +24,7 @@ pub view Sheets() {
   <article class="sheet puzzle-sheet">
     <div class="type-area">
       <Heading title={setup.headline} setter={setup.setter.trim()} puzzle={studio.current}/>
-      if setup.explains_rules { <p class="rules">{how_to_solve}</p> }
+      if setup.explains_rules { <p class="rules">{how_to_solve(studio.current.design)}</p> }
       <Figure puzzle={studio.current} shows_answer={false}/>
       if setup.answer_place == :upside_down {
         <SmallAnswer name={studio.open_entry.name} puzzle={studio.current}/>
@@ -68,7 +76,11 @@ view Figure(puzzle: Puzzle, shows_answer: Bool) {
     >
       <ClueBoxes clues={puzzle.clues}/>
       <ClueNumbers clues={puzzle.clues}/>
-      if shows_answer { <Ink cells={puzzle.design.picture.cells_with(true)}/> }
+      if shows_answer {
+        <Ink cells={puzzle.design.picture.cells_with(true)}/>
+      } else if puzzle.design.givens is not none {
+        <MarkedCells marks={puzzle.design.printed()}/>
+      }
       <GridLines clues={puzzle.clues}/>
     </Board>
   </div>

@@ -55,7 +55,7 @@ pub view TryScreen() {
     </section>
     <aside>
       <ProgressCard/>
-      <section><h2>"How to solve it"</h2><p>{how_to_solve}</p></section>
+      <section><h2>"How to solve it"</h2><p>{how_to_solve(studio.current.design)}</p></section>
     </aside>
   </div>
 }
