@@ -4,7 +4,7 @@ import icons { Icon }
 import ../rules/drawing { Frame, column_band, dots, row_band, squares }
 import ../rules/puzzle { Puzzle }
 import ../rules/replay { Step, steps_of }
-import ./board { Bands, Board, ClueNumbers, GridLines, MarkedCells, Shading }
+import ./board { Bands, Board, ClueNumbers, GivenCells, GridLines, MarkedCells, Shading }
 import ./verdict { VerdictCard }
 
 const step_time = 1100ms
@@ -58,7 +58,7 @@ pub view WatchScreen(puzzle: Puzzle) {
         />
       </div>
       <StepBoard puzzle={puzzle} step={@step} is_last={@is_over}/>
-      <footer class="caption">{caption(@step, @is_over)}</footer>
+      <footer class="caption">{caption(puzzle, @step, @is_over)}</footer>
     </section>
     <aside>
       <VerdictCard puzzle={puzzle}/>
@@ -67,15 +67,18 @@ pub view WatchScreen(puzzle: Puzzle) {
   </div>
 }
 
-fn caption(latest: Step?, is_last: Bool) -> Text {
-  step = latest else {
-    return if is_last {
-      "No line settles even one cell, so a reader can't begin."
-    } else {
-      "A reader begins with just the clues."
-    }
+fn opening_caption(puzzle: Puzzle, is_last: Bool) -> Text {
+  match (puzzle.design.count_givens(), is_last) {
+    (0, false) => "A reader begins with just the clues."
+    (0, true) => "No line settles even one cell, so a reader can't begin."
+    (count, false) => "A reader begins with the clues and {count.with_noun("given", "givens")}."
+    (_, true) if puzzle.undecided() == 0 => "Every cell is given, so there's nothing to work out."
+    (_, true) => "No line settles a cell that isn't given, so a reader can't begin."
   }
+}
 
+fn caption(puzzle: Puzzle, latest: Step?, is_last: Bool) -> Text {
+  step = latest else return opening_caption(puzzle, is_last)
   left = step.marks.count(:undecided)
   outcome = if left == 0 {
     "That's the whole picture."
@@ -98,6 +101,7 @@ view StepBoard(puzzle: Puzzle, step: Step?, is_last: Bool) {
       if step is some(shown) {
         <Progress key={(shown.round, shown.lines)} frame={frame} step={shown}/>
       }
+      <GivenCells printed={puzzle.design.printed()}/>
       if is_last { <Shading cells={puzzle.undecided_cells()}/> }
       <ClueNumbers clues={puzzle.clues}/>
       <GridLines clues={puzzle.clues}/>

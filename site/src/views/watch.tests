@@ -1,6 +1,7 @@
 import test_tabs { BrowserTab, css, open_tab, wait }
 
-import ../helpers { cells_in, open_with, verdict }
+import ../helpers { cells_in, given_teacup, givens_on, open_design, open_with, verdict }
+import ../rules/helpers as rule_helpers { design_of }
 
 with test_tabs
 
@@ -56,4 +57,24 @@ test "the painting keys do nothing here, and New goes back to painting" {
   tab.click("Watch it solve")
   tab.click("New")
   expect tab.is_visible("Pen")
+}
+
+test "the replay starts with just the givens marked, and they aren't a step" {
+  tab = open_design(given_teacup())
+  tab.click("Watch it solve")
+  expect said(tab) == "A reader begins with the clues and 2 givens."
+  expect givens_on(tab) == ("4,0", "7,0") and tab.count(css(".desk .ink, .desk .dots")) == 0
+  expect tab.texts(css(".step .number")).filter_map(count => count.to_int()).sum() == 225 - 2
+  wait(1m)
+  expect said(tab).starts_with("Round 3:") and said(tab).ends_with("That's the whole picture.")
+}
+
+test "it says why there's no step after the givens" {
+  (text, reason) = each(
+    ("Xo oX", "Every cell is given, so there's nothing to work out."),
+    ("#.o .#. ..#", "No line settles a cell that isn't given, so a reader can't begin."),
+  )
+  tab = open_design(design_of(text))
+  tab.click("Watch it solve")
+  expect said(tab) == reason
 }
