@@ -5,7 +5,7 @@ import ../rules/drawing { Frame }
 import ../rules/line { Mark }
 import ../state/attempt
 import ../state/studio
-import ./board { ClueBoxes, ClueNumbers, GridLines, Ink, MarkedCells }
+import ./board { ClueBoxes, ClueNumbers, GivenCells, GridLines, Ink, MarkedCells }
 import ./sheets { how_to_solve }
 import ./surface { Surface }
 
@@ -46,6 +46,7 @@ pub view TryScreen() {
         } else {
           <MarkedCells marks={attempt.marks}/>
         }
+        <GivenCells printed={studio.current.design.printed()}/>
         <GridLines clues={studio.current.clues}/>
       </Surface>
       <footer>

@@ -1,6 +1,7 @@
 import test_tabs { BrowserTab, css }
 
-import ../helpers { cells_in, drag, open_with, row_clues }
+import ../helpers { cells_in, drag, given_teacup, givens_on, open_design, open_with, row_clues }
+import ../rules/helpers as rule_helpers { design_of }
 
 with test_tabs
 
@@ -55,4 +56,45 @@ test "its clues are boxed as on the sheets" {
   on_sheet = tab.attribute(css(".preview .puzzle-sheet .clue-boxes"), "d")
   tab.click("Try it")
   expect on_sheet is not none and tab.attribute(css(".surface .clue-boxes"), "d") == on_sheet
+}
+
+fn own_marks(tab: BrowserTab) -> (Text, Text) {
+  (cells_in(tab, ".surface .ink"), cells_in(tab, ".surface .dots"))
+}
+
+test "a try starts with the givens, and no stroke, Undo or Start over changes them" {
+  set_time_limit(120s)
+  tab = open_design(given_teacup())
+  tab.click("Try it")
+  expect givens_on(tab) == ("4,0", "7,0") and own_marks(tab) == ("", "")
+  for x in [4, 7] { drag(tab, [(x, 0)]) }
+  expect own_marks(tab) == ("", "") and tab.is_disabled("Undo")
+
+  rest_of_row = "0,0 1,0 2,0 3,0 5,0 6,0 8,0 9,0 10,0 11,0 12,0 13,0 14,0"
+  drag(tab, [(0, 0), (14, 0)])
+  expect givens_on(tab) == ("4,0", "7,0") and own_marks(tab) == (rest_of_row, "")
+  tab.click("Dot")
+  drag(tab, [(0, 0), (14, 0)])
+  expect givens_on(tab) == ("4,0", "7,0") and own_marks(tab) == ("", rest_of_row)
+  tab.click("Undo")
+  expect givens_on(tab) == ("4,0", "7,0") and own_marks(tab) == (rest_of_row, "")
+  tab.click("Start over")
+  expect givens_on(tab) == ("4,0", "7,0") and own_marks(tab) == ("", "")
+}
+
+test "the givens count toward the answer, and a stroke that starts on one fills" {
+  tab = open_design(design_of("X#o .#."))
+  tab.click("Try it")
+  expect progress(tab) == "2 of 5 lines match"
+  drag(tab, [(0, 0), (2, 0), (1, 1)])
+  expect progress(tab) == "Solved!"
+}
+
+test "changing the givens ends a try" {
+  tab = open_design(design_of("X#o .#."))
+  tab.click("Try it")
+  drag(tab, [(1, 1)])
+  expect own_marks(tab) == ("1,1", "")
+  for label in ["Paint", "Remove givens", "Try it"] { tab.click(label) }
+  expect own_marks(tab) == ("", "") and givens_on(tab) == ("", "") and tab.is_disabled("Undo")
 }
