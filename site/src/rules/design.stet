@@ -41,6 +41,18 @@ pub fn Design.with_picture(self, take picture: Picture) -> Design {
   Design { picture, givens: @givens }
 }
 
+pub fn Design.with_given(self, cell: Cell, is_given: Bool) -> Design {
+  require @picture.has(cell)
+  claim result.picture == @picture
+  claim every other: Cell {
+    result.is_given(other) == if other == cell { is_given } else { @is_given(other) }
+  }
+
+  var mask = @mask()
+  mask.set(cell, is_given)
+  Design.of(@picture, mask)
+}
+
 pub fn Design.flipped(self, cell: Cell) -> Design {
   require @picture.has(cell)
   claim result.picture == flipped(@picture, cell) and result.givens == @givens

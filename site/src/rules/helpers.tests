@@ -52,3 +52,21 @@ pub fn design_of(text: Str) -> Design {
 pub fn giving(painted: Picture, cells: [(Int, Int)]) -> Design {
   Design.of(painted, Grid.filled_by(painted.width, painted.height, (x, y) => cells.has((x, y))))
 }
+
+pub const snowman = picture_of("""
+  .....#####.....
+  .....#####.....
+  ...#########...
+  ....#.....#....
+  ....#.#.#.#....
+  ....#..#..#....
+  #....#...#....#
+  .#..#.###.#..#.
+  ..##.......##..
+  ..#....#....#..
+  ..#.........#..
+  ..#....#....#..
+  ..#.........#..
+  ...#.......#...
+  ....#######....
+  """)
