@@ -56,7 +56,7 @@ h1, h2 { font-family: var(--font-heading) }
 }
 
 /* The cards change during a stroke. If the page's size followed them, the grid would jump. */
-.steady { align-content: start; min-height: 43rem }
+.steady { align-content: start; min-height: 47rem }
 html { scrollbar-gutter: stable }
 
 .desk, aside > section {

@@ -50,7 +50,7 @@ pub fn Design.with_given(self, cell: Cell, is_given: Bool) -> Design {
 
   var mask = @mask()
   mask.set(cell, is_given)
-  Design.of(@picture, mask)
+  Design.of(copy @picture, mask)
 }
 
 pub fn Design.flipped(self, cell: Cell) -> Design {

@@ -61,6 +61,8 @@ fn catch_up() {
   follow_open_entry()
 }
 
+pub fn read_again() { @saved.read_again() }
+
 pub fn dismiss_loss() { save(it => it.loss = none) }
 
 pub fn choose_tool(chosen: Tool) {
