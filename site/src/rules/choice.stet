@@ -4,6 +4,7 @@ import ./design { Design }
 import ./grid { Cell }
 import ./puzzle { Puzzle }
 import ./scout { Scout }
+import ./solver { fewer_undecided }
 
 pub table Aim | label: Str           | most_rounds: Int? {
   any_grade   | "Any grade"          | none
@@ -41,20 +42,24 @@ pub fn choose(design: Design, aim: Aim) -> Design {
   // It meets the aim, which would be missed without any one given that it added.
   claim meets(result, aim)
   claim every cell: Cell {
-    if result.is_given(cell) and not design.is_given(cell) {
-      not meets(result.with_given(cell, false), aim)
-    }
+    if is_added(cell, result, design) { not meets(result.with_given(cell, false), aim) }
   }
 
   claim terminates
 
   var chosen = copy design, added = List<Cell>(), scout = Scout(design.picture)
   loop {
+    invariant builds_on(chosen, design)
+    invariant every cell: Cell { added.has(cell) == is_added(cell, chosen, design) }
+    invariant if meets(design, aim) { chosen == design and added.is_empty() }
+    decreases chosen.printed().count(:undecided)
+
     puzzle = Puzzle(chosen)
     if aim.is_met_by(puzzle) { break }
     cell = most_helpful(edit scout, puzzle, aim)
     chosen = chosen.with_given(cell, true)
     added.push(cell)
+    proof fewer_undecided(puzzle.design.printed(), chosen.printed())
   }
 
   without_spares(chosen, added, aim)
@@ -62,9 +67,30 @@ pub fn choose(design: Design, aim: Aim) -> Design {
 
 // Later givens can make an earlier one needless. This ends once it has tried taking back each one
 // that's left, with just the others in place.
-fn without_spares(take chosen: Design, take untried: List<Cell>, aim: Aim) -> Design {
-  var needed = List<Cell>()
+fn without_spares(enough: Design, added: [Cell], aim: Aim) -> Design {
+  proved require meets(enough, aim) and every cell in added { enough.picture.has(cell) }
+  claim meets(result, aim) and differs_only_at(added, result, enough)
+  claim every cell in added {
+    if result.is_given(cell) { not meets(result.with_given(cell, false), aim) }
+  }
+
+  claim if added.is_empty() { result == enough }
+
+  var chosen = enough, untried: List<Cell> = added, needed = List<Cell>()
   while not untried.is_empty() {
+    invariant meets(chosen, aim) and differs_only_at(added, chosen, enough)
+    invariant every cell in untried { added.has(cell) }
+    invariant every cell in needed {
+      added.has(cell) and not meets(chosen.with_given(cell, false), aim)
+    }
+
+    invariant every cell in added {
+      if chosen.is_given(cell) { untried.has(cell) or needed.has(cell) }
+    }
+
+    invariant if added.is_empty() { chosen == enough }
+    decreases (untried.size + needed.size, untried.size)
+
     cell = untried.remove(0)
     fewer = chosen.with_given(cell, false)
     if meets(fewer, aim) {
@@ -81,6 +107,16 @@ fn without_spares(take chosen: Design, take untried: List<Cell>, aim: Aim) -> De
 spec fn builds_on(after: Design, before: Design) -> Bool {
   after.picture == before.picture and every cell: Cell {
     if before.is_given(cell) { after.is_given(cell) }
+  }
+}
+
+spec fn is_added(cell: Cell, after: Design, before: Design) -> Bool {
+  after.is_given(cell) and not before.is_given(cell)
+}
+
+spec fn differs_only_at(cells: [Cell], after: Design, before: Design) -> Bool {
+  after.picture == before.picture and every cell: Cell {
+    cells.has(cell) or after.is_given(cell) == before.is_given(cell)
   }
 }
 

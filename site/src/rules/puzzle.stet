@@ -3,7 +3,7 @@ import ./design { Design }
 import ./grid { Cell }
 import ./line { Mark }
 import ./picture { Clues, Picture }
-import ./solver { Solution, admits, follows_from, is_final, is_line_by_line, nothing_known, solve }
+import ./solver { Solution, admits, follows_from, is_final, is_line_by_line, keeps_decided, solve }
 
 pub type Puzzle {
   pub readonly design: Design,
@@ -17,6 +17,9 @@ pub type Puzzle {
   claim is_final(@clues, @solution.marks)
   // The marks were reached from just the givens, one line at a time, in just these rounds.
   claim is_line_by_line(@clues, @design.printed(), @solution.rounds, @solution.marks)
+  // No given is forgotten, and each round takes at least one cell that isn't given.
+  claim keeps_decided(@design.printed(), @solution.marks)
+  claim @solution.rounds.size <= @design.printed().count(:undecided)
 
 pub table Difficulty | label: Str | stars: Int {
   gentle             | "Gentle"   | 1

@@ -2,7 +2,7 @@
 // reasons in the same way, but since it may look at the picture, it only has to track which cells
 // are known, and it remembers what each line made of them. No verdict rests on it.
 import ./clue { clue_of }
-import ./grid { Cell }
+import ./grid { Cell, longest_side }
 import ./line { Mark, deduce }
 import ./picture { Picture }
 import ./solver { Marks }
@@ -62,6 +62,8 @@ fn Scout.settle(edit self, line: Int, before: Known) -> Known {
 }
 
 fn settled(cells: [Bool], known: Known) -> Known {
+  require cells.size <= longest_side
+
   marks = List.filled_by(cells.size, at => {
     if (known >> at) & 1 == 0 { return Mark.undecided }
     if cells[at] { Mark.filled } else { Mark.blank }

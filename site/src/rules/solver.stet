@@ -90,6 +90,8 @@ pub fn solve(clues: Clues, start: Marks) -> Solution {
   claim follows_from(clues, start, result.marks)
   claim is_final(clues, result.marks)
   claim is_line_by_line(clues, start, result.rounds, result.marks)
+  claim keeps_decided(start, result.marks)
+  claim result.rounds.size <= start.count(:undecided)
   claim terminates
 
   var marks = start
@@ -98,6 +100,8 @@ pub fn solve(clues: Clues, start: Marks) -> Solution {
     // Each round is read off the last one's marks, rules out no answer, and leaves fewer undecided.
     invariant is_line_by_line(clues, start, rounds, marks)
     invariant follows_from(clues, start, marks)
+    invariant keeps_decided(start, marks)
+    invariant rounds.size + marks.count(:undecided) <= start.count(:undecided)
     decreases marks.count(:undecided)
 
     after_rows = settle_rows(clues.rows, marks)

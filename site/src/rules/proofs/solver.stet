@@ -1,7 +1,7 @@
 part of solver
 
 // No cell that was decided has changed.
-spec fn keeps_decided(before: Marks, after: Marks) -> Bool {
+pub spec fn keeps_decided(before: Marks, after: Marks) -> Bool {
   before.width == after.width
     and before.height == after.height
     and every y in 0..before.height { line_keeps_decided(before.rows[y], after.rows[y]) }
@@ -39,8 +39,13 @@ proof fn round_decides_something(before: Marks, after_rows: Marks, columns: Mark
   claim columns.transposed().count(:undecided) < before.count(:undecided)
   claim columns.transposed().transposed() == columns
 
-  after = columns.transposed()
-  prove keeps_decided(before, after) and after != before
+  fewer_undecided(before, columns.transposed())
+}
+
+pub proof fn fewer_undecided(before: Marks, after: Marks) {
+  require keeps_decided(before, after) and after != before
+  claim after.count(:undecided) < before.count(:undecided)
+
   fewer_undecided_in_rows(before.rows, after.rows)
 }
 
