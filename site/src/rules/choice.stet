@@ -45,11 +45,13 @@ pub fn choose(design: Design, aim: Aim) -> Design {
     if is_added(cell, result, design) { not meets(result.with_given(cell, false), aim) }
   }
 
+  // It always gets there.
   claim terminates
+  claim never panics
 
   var chosen = copy design, added = List<Cell>(), scout = Scout(design.picture)
   loop {
-    invariant builds_on(chosen, design)
+    invariant builds_on(chosen, design) and scout.is_sized_for(design.printed())
     invariant every cell: Cell { added.has(cell) == is_added(cell, chosen, design) }
     invariant if meets(design, aim) { chosen == design and added.is_empty() }
     decreases chosen.printed().count(:undecided)
@@ -122,11 +124,18 @@ spec fn differs_only_at(cells: [Cell], after: Design, before: Design) -> Bool {
 
 // The cell that leaves fewest undecided after the aim's rounds. Ties go by reading order.
 fn most_helpful(edit scout: Scout, puzzle: Puzzle, aim: Aim) -> Cell {
+  proved require scout.is_sized_for(puzzle.design.printed())
+  proved require puzzle.verdict() != :unpainted and not aim.is_met_by(puzzle)
+  claim scout.is_sized_for(puzzle.design.printed())
+  claim never panics
   claim puzzle.design.picture.has(result) and not puzzle.design.is_given(result)
 
   // Where rounds count, it can pay to give a cell that a reader would have found later.
   known = if aim == :any_grade { puzzle.solution.marks } else { puzzle.design.printed() }
   cells = known.cells_with(:undecided)
+
+  // A puzzle that misses its aim always has a cell left to give.
+  prove known.count(:undecided) > 0
   left = scout.left_with_each(known, cells, aim.most_rounds else cells.size)
   var best = 0
   for at, count in left {

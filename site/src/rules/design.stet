@@ -28,6 +28,8 @@ pub fn Design.of(take picture: Picture, take mask: Mask) -> Design {
 pub fn Design.mask(self) -> Mask { @givens else blank(@picture.width, @picture.height) }
 
 pub fn Design.is_given(self, cell: Cell) -> Bool {
+  claim result == @mask().holds(cell, true)
+
   @givens is some(mask) and mask.has(cell) and mask.at(cell)
 }
 

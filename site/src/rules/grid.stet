@@ -90,10 +90,16 @@ pub spec fn Grid.holds<T: Equal>(self, cell: Cell, value: T) -> Bool {
 // The cells that have this value, in reading order.
 pub fn Grid.cells_with<T: Equal>(self, value: T) -> List<Cell> {
   claim every cell: Cell { result.has(cell) == @holds(cell, value) }
+  claim result.size == @count(value)
 
   var cells = List<Cell>()
   for y, row in @rows {
+    spec above = @rows[..y].sum(done => done.count(other => other == value))
+
+    invariant cells.size == above
+
     for x, other in row {
+      invariant cells.size == above + row[..x].count(done => done == value)
       invariant every cell: Cell {
         cells.has(cell) == (@holds(cell, value) and (cell.y, cell.x) < (y, x))
       }

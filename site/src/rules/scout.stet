@@ -12,6 +12,12 @@ type Known = u32
 
 // Lines are numbered as a round reads them: the rows, and then the columns.
 pub type Scout { height: Int, lines: List<List<Bool>>, remembered: List<Map<Known, Known>> }
+  claim 0 <= @height <= longest_side and 0 <= @lines.size - @height <= longest_side
+  claim @remembered.size == @lines.size and every cells in @lines { cells.size <= longest_side }
+
+pub spec fn Scout.is_sized_for(self, marks: Marks) -> Bool {
+  @height == marks.height and @lines.size == marks.height + marks.width
+}
 
 pub fn Scout.new(picture: Picture) -> Scout {
   lines = picture.rows + picture.transposed().rows
@@ -20,6 +26,10 @@ pub fn Scout.new(picture: Picture) -> Scout {
 
 // For each cell, how many are undecided after that many rounds from just it and `marks`.
 pub fn Scout.left_with_each(edit self, marks: Marks, cells: [Cell], rounds: Int) -> List<Int> {
+  proved require @is_sized_for(marks) and every cell in cells { marks.has(cell) }
+  claim @is_sized_for(marks) and result.size == cells.size
+  claim never panics
+
   start = (marks.rows + marks.transposed().rows).map(line => known_in(line))
   var counts = List<Int>()
   for cell in cells {
@@ -38,17 +48,25 @@ pub fn Scout.left_with_each(edit self, marks: Marks, cells: [Cell], rounds: Int)
 
 // Does one round, and returns whether it decided anything.
 fn Scout.read_lines(edit self, edit known: List<Known>) -> Bool {
+  proved require known.size == @lines.size
+  claim known.size == @lines.size and @lines == old @lines and @height == old @height
+  claim never panics
+
   var has_decided = false
   for line in 0..known.size {
-    var fresh = @settle(line, known[line]) & ~known[line]
+    fresh = @settle(line, known[line]) & ~known[line]
     if fresh == 0 { continue }
     has_decided = true
     known[line] |= fresh
-    (first_across, place) = if line < @height { (@height, line) } else { (0, line - @height) }
-    while fresh != 0 {
-      known[first_across + fresh.trailing_zeros()] |= 1 << place
-      fresh &= fresh - 1
+
+    // The lines that cross this one learn of those cells too.
+    (first, end, place) = if line < @height {
+      (@height, known.size, line)
+    } else {
+      (0, @height, line - @height)
     }
+
+    for across in first..end { known[across] |= ((fresh >> (across - first)) & 1) << place }
   }
 
   has_decided
@@ -62,7 +80,7 @@ fn Scout.settle(edit self, line: Int, before: Known) -> Known {
 }
 
 fn settled(cells: [Bool], known: Known) -> Known {
-  require cells.size <= longest_side
+  proved require cells.size <= longest_side
 
   marks = List.filled_by(cells.size, at => {
     if (known >> at) & 1 == 0 { return Mark.undecided }
