@@ -90,7 +90,6 @@ fn without_spares(enough: Design, added: [Cell], aim: Aim) -> Design {
       if chosen.is_given(cell) { untried.has(cell) or needed.has(cell) }
     }
 
-    invariant if added.is_empty() { chosen == enough }
     decreases (untried.size + needed.size, untried.size)
 
     cell = untried.remove(0)

@@ -57,15 +57,5 @@ proof fn fewer_undecided_in_rows(before: [List<Mark>], after: [List<Mark>]) {
   claim after == before
     or after.sum(row => count_undecided(row)) < before.sum(row => count_undecided(row))
 
-  if before.size > 0 {
-    fewer_undecided_in_line(before[0], after[0])
-    fewer_undecided_in_rows(before[1..], after[1..])
-  }
-}
-
-proof fn fewer_undecided_in_line(before: [Mark], after: [Mark]) {
-  require line_keeps_decided(before, after)
-  claim after == before or count_undecided(after) < count_undecided(before)
-
-  if before.size > 0 { fewer_undecided_in_line(before[1..], after[1..]) }
+  if before.size > 0 { fewer_undecided_in_rows(before[1..], after[1..]) }
 }

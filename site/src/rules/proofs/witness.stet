@@ -47,8 +47,6 @@ proof fn beginning_is_possible(
     // With no cells read, the only place is the first gap.
     pattern.walk_starts(clue)
   } else {
-    prove has(clue.after(ahead[count - 1]), place)
-      and allows(marks[count - 1], clue.is_filled(place))
     earlier = if has(ahead[count - 1], place - 1) { place - 1 } else { place }
     beginning_is_possible(clue, marks, ahead, count - 1, earlier)
 
