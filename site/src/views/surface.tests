@@ -81,7 +81,7 @@ test "pinching to zoom leaves the picture alone" {
 
 test "wherever a pinch begins, and with any tool, it leaves the cells and their history alone" {
   set_time_limit(120s)
-  tool = each("Pen", "Bucket", "Try it")
+  tool = each("Pen", "Bucket", "Give", "Try it")
   tab = open_with("..... .###. .###. .###. .....")
   tab.press("i")
   tab.click("Undo")
@@ -105,5 +105,6 @@ test "wherever a pinch begins, and with any tool, it leaves the cells and their 
   tab.finger_down(css(".surface"), 10.0, 10.0)
   tab.finger_move(css(".surface"), 90.0, 10.0)
   tab.cancel_touch()
-  expect cells_in(tab, ".surface .ink").starts_with("0,0 1,0 2,0 3,0 4,0")
+  drawn = if tool == "Give" { ".surface .given-dots" } else { ".surface .ink" }
+  expect cells_in(tab, drawn).starts_with("0,0 1,0 2,0 3,0 4,0")
 }

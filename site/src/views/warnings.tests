@@ -58,6 +58,17 @@ test "a wrong next id loses no picture, and needs no warning" {
   expect own_names(tab) == ["Untitled", "A"] and not tab.is_visible(role(:alert))
 }
 
+test "a picture whose givens are damaged opens without them, and the old text is kept" {
+  text = `{"entries":[{"id":0,"name":"A","rows":["#.","##"],"givens":["##"]}],"next_id":1}`
+  tab = open_tab("/")
+  tab.store(:unsent, "shelf", text)
+  tab.reload()
+  expect cells_in(tab, ".surface .ink") == "0,0 0,1 1,1" and tab.is_visible("No givens")
+  tab.click("New")
+  expect own_names(tab) == ["Untitled", "A"] and not tab.is_visible(role(:alert))
+  expect tab.stored(:unsent, "shelf.unread") == text
+}
+
 test "a page that's open when the text is damaged keeps the pictures that it has" {
   tab = open_tab("/")
   tab.type("Picture's name", "Mine")
