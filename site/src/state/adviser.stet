@@ -3,7 +3,7 @@
 import worker
 
 import ../rules/advice { Advice, Suggestion }
-import ../rules/grid { Cell }
+import ../rules/change { Change }
 import ../rules/puzzle { Puzzle }
 import ./studio
 
@@ -13,10 +13,10 @@ const most_shown = 5
 const rest = 150ms
 
 var advice: Advice? = none
-var considered: Cell? = none
+var considered: Change? = none
 
 // It's none until the picture that's on the screen has been searched.
-pub live found: List<Suggestion>? = @advice?.about(studio.current.design)
+pub live found: List<Suggestion>? = @advice?.about(studio.current.design, is_mirrored: false)
 
 pub live best: List<Suggestion> = if @found is some(found) {
   found[..min(found.size, most_shown)]
@@ -25,11 +25,11 @@ pub live best: List<Suggestion> = if @found is some(found) {
 }
 
 // The suggestion that the pointer or the focus is on.
-pub live previewed: Cell? = @best.first_where(suggestion => suggestion.cell == @considered)?.cell
+pub live previewed: Change? = @best.first_where(suggestion => suggestion.change == @considered)?.change
 
 // The cells to shade, which during a preview are those that the change would leave undecided.
 pub live shaded = match @previewed {
-  some(cell) => Puzzle(studio.current.design.flipped(cell)).undecided_cells()
+  some(change) => Puzzle(change.applied_to(studio.current.design)).undecided_cells()
   none => studio.current.undecided_cells()
 }
 
@@ -43,14 +43,14 @@ task search {
   @considered = none
   await sleep(rest)
   design = studio.current.design
-  @advice = await worker.run(() => Advice.search(design)) else Advice.search(design)
+  @advice = await worker.run(() => Advice.search(design, is_mirrored: false)) else Advice.search(design, is_mirrored: false)
 }
 
-pub fn consider(cell: Cell?) { @considered = cell }
+pub fn consider(change: Change?) { @considered = change }
 
 // A second click on a suggestion does nothing, since by then it's about an older picture.
 pub fn accept(suggestion: Suggestion) {
   if not @best.has(suggestion) { return }
   @considered = none
-  studio.change(design => design.flipped(suggestion.cell))
+  studio.change(design => suggestion.change.applied_to(design))
 }

@@ -33,18 +33,18 @@ pub view SuggestionsCard() {
 }
 
 view Offer(number: Int, suggestion: Suggestion) {
-  verb = if studio.current.design.picture.at(suggestion.cell) { "Erase" } else { "Fill" }
+  verb = if studio.current.design.picture.at(suggestion.change.cell) { "Erase" } else { "Fill" }
 
   <button
     class="plain offer"
     on.click={if event.click_count <= 1 { adviser.accept(suggestion) }}
-    on.pointermove={if not event.touch { adviser.consider(suggestion.cell) }}
+    on.pointermove={if not event.touch { adviser.consider(suggestion.change) }}
     on.pointerleave={adviser.consider(none)}
-    on.focus={adviser.consider(suggestion.cell)}
+    on.focus={adviser.consider(suggestion.change)}
     on.blur={adviser.consider(none)}
   >
     <span class="pin-number">"{number} "</span>
-    <span class="change">"{verb} {suggestion.cell.name()} "</span>
+    <span class="change">"{verb} {suggestion.change.name()} "</span>
     if suggestion.left == 0 {
       <span class="badge success">"Settles all"</span>
     } else {
@@ -55,10 +55,12 @@ view Offer(number: Int, suggestion: Suggestion) {
 
 pub view Pins() {
   for at, suggestion in adviser.best key at {
-    cell = suggestion.cell
-    <g class="pin" class.faded={(adviser.previewed else cell) != cell}>
-      <circle cx={middle(cell.x)} cy={middle(cell.y)} r="6.5"/>
-      <text x={middle(cell.x)} y={middle(cell.y)}>{at + 1}</text>
-    </g>
+    change = suggestion.change
+    for side, cell in change.cells() key side {
+      <g class="pin" class.faded={(adviser.previewed else change) != change}>
+        <circle cx={middle(cell.x)} cy={middle(cell.y)} r="6.5"/>
+        <text x={middle(cell.x)} y={middle(cell.y)}>{at + 1}</text>
+      </g>
+    }
   }
 }
