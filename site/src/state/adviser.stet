@@ -15,8 +15,8 @@ const rest = 150ms
 var advice: Advice? = none
 var considered: Change? = none
 
-// It's none until the picture that's on the screen has been searched.
-pub live found: List<Suggestion>? = @advice?.about(studio.current.design, is_mirrored: false)
+// It's none until the picture that's on the screen has been searched, with Mirror as it is now.
+pub live found: List<Suggestion>? = @advice?.about(studio.current.design, studio.is_mirrored)
 
 pub live best: List<Suggestion> = if @found is some(found) {
   found[..min(found.size, most_shown)]
@@ -38,12 +38,12 @@ pub live would_settle =
 
 task search {
   run while studio.current.undecided() > 0
-  restart on studio.current.design
+  restart on studio.current.design, studio.is_mirrored
 
   @considered = none
   await sleep(rest)
-  design = studio.current.design
-  @advice = await worker.run(() => Advice.search(design, is_mirrored: false)) else Advice.search(design, is_mirrored: false)
+  (design, is_mirrored) = (studio.current.design, studio.is_mirrored)
+  @advice = await worker.run(() => Advice.search(design, is_mirrored)) else Advice.search(design, is_mirrored)
 }
 
 pub fn consider(change: Change?) { @considered = change }

@@ -12,6 +12,11 @@ pub view SuggestionsCard() {
     <h2>"Changes that would help"</h2>
     match adviser.found?.size {
       none => <p class="muted">"Trying every cell…"</p>
+      some(0) if studio.is_mirrored => {
+        <p>
+          "No single cell helps here while Mirror is on. Try switching it off, thickening the shaded shapes, or joining them to each other or to an edge."
+        </p>
+      }
       some(0) => {
         <p>
           "No single cell helps here. Try thickening the shaded shapes, or joining them to each other or to an edge."

@@ -1,8 +1,10 @@
-import test_tabs { BrowserTab, css, open_tab, role, wait }
+import test_tabs { BrowserTab, becomes_true, css, open_tab, role, wait }
 
-import ../helpers { cells_in, drag, open_with, row_clues, verdict }
+import ../helpers { cells_in, drag, givens_on, open_with, row_clues, saved_picture, verdict }
 import ../rules/design { Design }
+import ../rules/drawing { cell_size }
 import ../rules/grid { Cell }
+import ../rules/helpers as rule_helpers { picture_of, snowman }
 import ../rules/layouts { solve_by_layouts }
 import ../rules/model { blotchy }
 import ../rules/picture { flipped, to_text }
@@ -137,4 +139,146 @@ test "the shading, the rounds and the offers for the largest picture agree with 
       ((left, cell)) => left == least[at] and offer.ends_with(" {cell.name()} Leaves {left}")
     )
   }
+}
+
+const arch = ".###. #...# #...#"
+const lamp = "#.....# ..###.. #.....# ...#... .#####."
+const crab = ".#...#. ##...## #.....# ..#.... ...#..."
+
+fn open_mirrored(picture: Str) -> BrowserTab {
+  tab = open_with(picture)
+  tab.click("Mirror")
+  tab
+}
+
+// The whole label of the one offer that names this change.
+fn offer_of(tab: BrowserTab, change: Str) -> Text {
+  [offer] = offers(tab).filter(offer => offer.contains(" {change} ")) else {
+    panic("{change} isn't listed just once")
+  }
+
+  offer
+}
+
+// The cells that have this offer's number on them, as "x,y".
+fn pinned(tab: BrowserTab, offer: Str) -> List<Text> {
+  var cells = List<Text>()
+  for at, number in tab.texts(css(".pin")) {
+    if not offer.starts_with("{number} ") { continue }
+    pin = css(".pin:nth-child({at + 1} of .pin) text")
+    place = ["x", "y"].map(axis => tab.attribute(pin, axis)?.to_int() else panic("it has no place"))
+    cells.push("{place[0] / cell_size},{place[1] / cell_size}")
+  }
+
+  cells
+}
+
+fn is_ready_in(tab: BrowserTab, rounds: Str) -> Bool {
+  verdict(tab) == "Ready to print" and tab.is_visible("{rounds} of reasoning")
+}
+
+test "with Mirror on, a pair is listed once, numbered on both cells, and is one Undo step" {
+  tab = open_mirrored(arch)
+  expect verdict(tab) == "8 cells undecided"
+  offer = offer_of(tab, "Fill row 1, columns 1 and 5")
+  expect pinned(tab, offer) == ["0,0", "4,0"]
+  tab.click(offer)
+  expect saved_picture(tab) == picture_of("##### #...# #...#") and is_ready_in(tab, "1 round")
+  tab.click("Undo")
+  expect saved_picture(tab) == picture_of(arch) and tab.is_disabled("Undo")
+  tab.click("Redo")
+  expect saved_picture(tab) == picture_of("##### #...# #...#")
+}
+
+test "with Mirror on, a cell in the middle column changes alone" {
+  tab = open_mirrored(arch)
+  offer = offer_of(tab, "Fill row 3, column 3")
+  expect pinned(tab, offer) == ["2,2"]
+  tab.click(offer)
+  expect saved_picture(tab) == picture_of(".###. #...# #.#.#") and is_ready_in(tab, "2 rounds")
+}
+
+test "with Mirror on, a pair is erased together" {
+  tab = open_mirrored(lamp)
+  expect verdict(tab) == "24 cells undecided"
+  tab.click(offer_of(tab, "Erase row 5, columns 2 and 6"))
+  expect saved_picture(tab) == picture_of("#.....# ..###.. #.....# ...#... ..###..")
+  expect is_ready_in(tab, "2 rounds")
+}
+
+test "with Mirror on, a given stays given, and its partner doesn't become one" {
+  tab = open_with(lamp)
+  tab.click("Give")
+  drag(tab, [(0, 1)])
+  expect verdict(tab) == "23 cells undecided" and givens_on(tab) == ("", "0,1")
+  tab.click("Mirror")
+  expect becomes_true(20s, () => tab.count(css(".offer")) > 0)
+  tab.click(offer_of(tab, "Fill row 2, columns 1 and 7"))
+  expect saved_picture(tab) == picture_of("#.....# #.###.# #.....# ...#... .#####.")
+  expect is_ready_in(tab, "2 rounds") and givens_on(tab) == ("0,1", "")
+  tab.click("Print")
+  expect cells_in(tab, ".preview .puzzle-sheet .ink") == "0,1"
+  expect cells_in(tab, ".preview .puzzle-sheet .dots") == ""
+}
+
+test "with Mirror on, a cell whose opposite is already blank is erased alone" {
+  tab = open_mirrored(crab)
+  expect verdict(tab) == "24 cells undecided"
+  offer = offers(tab)[0]
+  expect offer == "1 Erase row 4, column 3 Leaves 8" and pinned(tab, offer) == ["2,3"]
+  tab.click(offer)
+  expect saved_picture(tab) == picture_of(".#...#. ##...## #.....# ....... ...#...")
+  expect verdict(tab) == "8 cells undecided"
+}
+
+test "the list follows Mirror, which changes no cell, and Plain view hides a pair's numbers" {
+  tab = open_mirrored(arch)
+  tab.click("Plain view")
+  _ = offer_of(tab, "Fill row 1, columns 1 and 5")
+  expect tab.count(css(".pin")) == 0
+  tab.click("Mirror")
+  expect offers(tab)[..2]
+    == ["1 Fill row 1, column 1 Settles all", "2 Fill row 1, column 5 Settles all"]
+  expect saved_picture(tab) == picture_of(arch) and tab.is_disabled("Undo")
+  tab.click(first_offer)
+  expect saved_picture(tab) == picture_of("####. #...# #...#") and is_ready_in(tab, "2 rounds")
+}
+
+test "switching Mirror takes the old list, numbers and preview away at once" {
+  tab = if each(true, false) { open_mirrored(arch) } else { open_with(arch) }
+  before = offers(tab)
+  tab.focus(first_offer)
+  tab.press("m")
+  expect tab.count(css(".offer, .pin")) == 0 and cells_in(tab, ".would-settle") == ""
+  expect not offers(tab).is_empty() and offers(tab) != before
+  tab.press("m")
+  expect offers(tab) == before and tab.is_disabled("Undo")
+}
+
+test "the snowman stays even, and a pair's preview and count are what taking it leaves" {
+  tab = open_mirrored(to_text(snowman).join(" "))
+  offer = offers(tab)[0]
+  expect offer.contains(" and ")
+  tab.hover(first_offer)
+  previewed = cells_in(tab, ".shading")
+  expect tab.texts(css(".pin:not(.faded)")) == ["1", "1"]
+  tab.click(first_offer)
+  tab.hover(css("h1"))
+  after = saved_picture(tab)
+  left = solve_by_layouts(Design(after)).undecided()
+  expect after != snowman and after.rows.all(row => row == row.reversed())
+  expect cells_in(tab, ".shading") == previewed
+  expect offer.ends_with(if left == 0 { "Settles all" } else { "Leaves {left}" })
+}
+
+test "a pair is offered where it helps, even if no cell helps alone" {
+  tab = open_with("#......# .#....#. ..#..#.. ...##... ".repeat(3))
+  expect offers(tab).is_empty() and tab.has_text(css(".suggestions"), "No single cell helps here.")
+  tab.click("Mirror")
+  expect offers(tab).size == 5 and tab.is_visible("The best 5 of 12.")
+}
+
+test "when nothing helps with Mirror on, it doesn't speak for Mirror off" {
+  tab = open_mirrored("#...#... .#...#.. ..#...#. ...#...# ".repeat(2))
+  expect offers(tab).is_empty() and tab.has_text(css(".suggestions"), "while Mirror is on")
 }
