@@ -37,6 +37,12 @@ spec fn has_no_repeats(suggestions: [Suggestion]) -> Bool {
   }
 }
 
+spec fn is_symmetric(picture: Picture) -> Bool {
+  every y in 0..picture.height {
+    every x in 0..picture.width { picture.rows[y][x] == picture.rows[y][picture.width - 1 - x] }
+  }
+}
+
 // A search takes a while, so its answer remembers which picture and givens it was about, and
 // whether Mirror was on.
 pub type Advice { design: Design, is_mirrored: Bool, suggestions: List<Suggestion> }
@@ -106,6 +112,16 @@ pub fn Advice.about(self, design: Design, is_mirrored: Bool) -> List<Suggestion>
 
   claim if result is some(suggestions) { is_full_ranking(suggestions, design, is_mirrored) }
   claim if result is some(suggestions) { has_no_repeats(suggestions) }
+
+  // Mirror never makes an even picture lopsided, and without it a suggestion is always one cell.
+  claim if result is some(suggestions) and is_mirrored and is_symmetric(design.picture) {
+    every suggestion in suggestions { is_symmetric(suggestion.change.applied_to(design).picture) }
+  }
+
+  claim if result is some(suggestions) and not is_mirrored {
+    every suggestion in suggestions { suggestion.change.partner is none }
+  }
+
   claim (result is none) == (@design != design or @is_mirrored != is_mirrored)
 
   if @design == design and @is_mirrored == is_mirrored { copy @suggestions } else { none }

@@ -57,6 +57,14 @@ pub fn Change.applied_to(self, design: Design) -> Design {
   if @partner is some(partner) { one_side.flipped(partner) } else { one_side }
 }
 
+// A change is the same from each of its cells, so no two changes share a cell.
+pub proof fn is_same_from_each_cell(picture: Picture, cell: Cell, is_mirrored: Bool) {
+  require picture.has(cell)
+
+  spec change = Change.at(picture, cell, is_mirrored)
+  claim every other in change.cells() { Change.at(picture, other, is_mirrored) == change }
+}
+
 // The cell is filled or erased, its opposite is made to match if Mirror is on, and that's all.
 pub proof fn paints_as_the_pen(design: Design, cell: Cell, is_mirrored: Bool) {
   require design.picture.has(cell)

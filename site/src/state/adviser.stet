@@ -25,7 +25,8 @@ pub live best: List<Suggestion> = if @found is some(found) {
 }
 
 // The suggestion that the pointer or the focus is on.
-pub live previewed: Change? = @best.first_where(suggestion => suggestion.change == @considered)?.change
+pub live previewed: Change? =
+  @best.first_where(suggestion => suggestion.change == @considered)?.change
 
 // The cells to shade, which during a preview are those that the change would leave undecided.
 pub live shaded = match @previewed {
@@ -43,7 +44,8 @@ task search {
   @considered = none
   await sleep(rest)
   (design, is_mirrored) = (studio.current.design, studio.is_mirrored)
-  @advice = await worker.run(() => Advice.search(design, is_mirrored)) else Advice.search(design, is_mirrored)
+  @advice = await worker.run(() => Advice.search(design, is_mirrored))
+    else Advice.search(design, is_mirrored)
 }
 
 pub fn consider(change: Change?) { @considered = change }
