@@ -1,6 +1,9 @@
 import test_tabs { becomes_true, css, open_tab, wait }
 
-import ../helpers { cells_in, column_clues, drag, point_at, row_clues, verdict }
+import ../helpers { cells_in, column_clues, drag, open_design, point_at, row_clues, verdict }
+import ../rules/design { Design }
+import ../rules/grid { Grid }
+import ../rules/model { speckled }
 
 with test_tabs
 
@@ -93,6 +96,20 @@ test "the grid stays put during a stroke, though the cards below it change" {
   wait(1s)
   tab.scroll_by(css("html"), 0, 200)
   point_at(tab, 0, 14)
+  before = tab.bounding_box("Your picture")
+  tab.pointer_down()
+  expect tab.is_visible("Trying every cell…") and tab.bounding_box("Your picture") == before
+}
+
+test "and when the page is scrolled to the foot of five pairs, whose names take two lines each" {
+  set_time_limit(2m)
+  half = speckled(13, 25, 3, percent: 42)
+  tab = open_design(Design(Grid.filled_by(25, 25, (x, y) => half.rows[y][min(x, 24 - x)])))
+  tab.resize(1366, 680)
+  tab.click("Mirror")
+  expect becomes_true(60s, () => tab.count(css(".pin")) == 10)
+  tab.scroll_by(css("html"), 0, 1000)
+  point_at(tab, 12, 24)
   before = tab.bounding_box("Your picture")
   tab.pointer_down()
   expect tab.is_visible("Trying every cell…") and tab.bounding_box("Your picture") == before

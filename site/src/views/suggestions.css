@@ -13,7 +13,7 @@ li { margin: 0 }
 }
 
 .offer:hover { background: color-mix(in srgb, var(--blue) 12%, transparent) }
-.change { flex: 1 }
+.change { flex: 1; text-wrap: balance }
 
 .pin-number {
   display: grid;
