@@ -1,8 +1,11 @@
-// Where storage is short, saved steps give way to pictures.
+// Where storage is short, saved steps give way to pictures. Where it's full, changes wait for room.
 import json
-import test_tabs { BrowserTab, open_tab }
+import test_tabs { BrowserTab, open_tab, wait }
 
-import ../helpers { cells_in, own_names, pick, saved_text }
+import ../helpers { cells_in, drag, own_names, pick, saved_text }
+import ../rules/design { Design }
+import ../rules/helpers as rule_helpers { design_of }
+import ../rules/picture { blank }
 import ../rules/shelf { Shelf }
 
 with test_tabs
@@ -73,4 +76,53 @@ test "steps give way too when a copy of damaged text wouldn't fit" {
 
   tab.reload()
   expect own_names(tab) == ["Untitled", "Night owl", "Time for tea"]
+}
+
+// No picture has steps to give up.
+fn open_with_no_room() -> BrowserTab {
+  var shelf = Shelf("Large", Design(blank(25, 25)))
+  shelf.add("Huge", Design(blank(25, 25)))
+  shelf.add("Small", design_of("#. ##"))
+  tab = open_tab("/")
+  tab.store(:unsent, "shelf", json.encode(shelf))
+  tab.reload()
+  nearly_fill_storage(tab)
+  tab
+}
+
+test "a picture that couldn't be saved is saved once another tab has made room" {
+  set_time_limit(120s)
+  first = open_with_no_room()
+  second = open_tab("/")
+  first.click("New")
+  drag(first, [(0, 0)])
+  first.click("Dismiss")
+  for label in ["Pictures", "Delete Large", "Delete", "Delete Huge", "Delete"] {
+    second.click(label)
+    wait(1s)
+  }
+
+  second.click("Start from With love")
+  wait(1s)
+  for x in [2, 4, 6] { drag(first, [(x, 0)]) }
+  wait(1s)
+  for reloads in [false, true] {
+    for tab in [first, second] {
+      if reloads { tab.reload() }
+      expect own_names(tab) == ["Untitled", "With love", "Small"]
+      expect cells_in(tab, ".surface .ink") == "0,0 2,0 4,0 6,0"
+        and not tab.is_visible(full_warning)
+    }
+  }
+}
+
+test "the warning comes back at the next change that isn't saved" {
+  set_time_limit(120s)
+  tab = open_with_no_room()
+  tab.click("New")
+  drag(tab, [(0, 0)])
+  tab.click("Dismiss")
+  expect not tab.is_visible(full_warning)
+  drag(tab, [(2, 0)])
+  expect tab.is_visible(full_warning)
 }
