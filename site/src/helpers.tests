@@ -9,6 +9,8 @@ import ./rules/picture { Picture }
 import ./rules/samples
 import ./rules/shelf { Shelf }
 
+pub const full_warning = "Your changes couldn't be saved on this device."
+
 pub fn open_design(design: Design) -> BrowserTab {
   tab = open_tab("/")
   tab.store(:unsent, "shelf", json.encode(Shelf("Time for tea", design)))

@@ -2,15 +2,13 @@
 import json
 import test_tabs { BrowserTab, open_tab, wait }
 
-import ../helpers { cells_in, drag, own_names, pick, saved_text }
+import ../helpers { cells_in, drag, full_warning, own_names, pick, saved_text }
 import ../rules/design { Design }
 import ../rules/helpers as rule_helpers { design_of }
 import ../rules/picture { blank }
 import ../rules/shelf { Shelf }
 
 with test_tabs
-
-const full_warning = "Your changes couldn't be saved on this device."
 
 // Chromium has room for this many characters of keys and values.
 const quota = 5 * 1024 * 1024
