@@ -3,6 +3,8 @@
 import json { Json }
 import storage
 
+import ./unsaved
+
 pub table AnswerPlace | label: Str {
   own_page            | "On a page of its own"
   upside_down         | "Upside down, under the puzzle"
@@ -17,8 +19,12 @@ pub data Setup {
 
 pub Setup is Json
 
-live saved = storage.slot("print-setup", Setup {})
+live saved = storage.slot("print-setup", Setup {}, shows_notice: false)
 
 pub live current = @saved.value
+pub live is_waiting = @saved.has_failed
 
-pub fn choose(setup: Setup) { @saved.set(setup) }
+pub fn choose(setup: Setup) {
+  @saved.set(setup)
+  if @saved.has_failed { unsaved.warn_again() }
+}

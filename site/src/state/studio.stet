@@ -12,6 +12,7 @@ import ../rules/samples
 import ../rules/shelf { Shelf, Work }
 import ../rules/stroke { Stroke }
 import ../rules/timeline { Timeline }
+import ./unsaved
 
 pub type Tool = pen | bucket | give
 
@@ -21,8 +22,15 @@ const shelf_key = "shelf"
 // of damaged text before it saves over it.
 var fallback = read_fallback()
 
-live saved = storage.slot(shelf_key, @fallback, area: :unsent, on.outside_change: catch_up())
+live saved = storage.slot(
+  shelf_key,
+  @fallback,
+  area: :unsent,
+  shows_notice: false,
+  on.outside_change: catch_up(),
+)
 
+pub live is_waiting = @saved.has_failed
 pub live loss = @saved.value.loss
 pub live entries = @saved.value.entries
 pub live open_entry = @entries[0]
@@ -173,6 +181,7 @@ fn save<R: Owned>(make_change: pure fn(edit Shelf) -> R) -> R {
   ours = @history
   outcome = @saved.change(make_change)
   if @saved.has_failed { make_room() }
+  if @saved.has_failed { unsaved.warn_again() }
   @history = ours
   follow_open_entry()
   outcome

@@ -1,7 +1,10 @@
-// Warns of pictures that couldn't be read.
+// Warns of pictures that couldn't be read, and of changes that couldn't be saved.
+import page
+
 import ../rules/shelf { Loss }
 import ../state/backups
 import ../state/studio
+import ../state/unsaved
 
 pub view Warnings() {
   if studio.loss is some(loss) {
@@ -14,6 +17,19 @@ pub view Warnings() {
       on.dismiss={backups.dismiss_warning()}
     />
   }
+  if unsaved.is_warning { <UnsavedWarning/> }
+}
+
+// It floats, so that it shows over a dialog and wherever the page is scrolled, and moves no grid.
+view UnsavedWarning() {
+  <div>
+    <div class="floating" popover="manual" on.mount={Window.show_above_modals(element)}>
+      <Warning
+        text="Your changes couldn't be saved on this device."
+        on.dismiss={unsaved.dismiss()}
+      />
+    </div>
+  </div>
 }
 
 fn describe(loss: Loss) -> Text {
