@@ -102,6 +102,10 @@ pub fn Shelf.mended(found: [Entry], next_id: Int) -> Shelf {
     result.entries[at] == Entry { ..entry, id: result.entries[at].id }
   }
 
+  claim every at, entry in found {
+    result.entries[at].id == entry.id or any earlier in 0..at { found[earlier].id == entry.id }
+  }
+
   var free_id =
     max(next_id, 1 + (found.map(entry => entry.id).max() else panic("there's an entry")))
   var entries = List<Entry>()
@@ -111,6 +115,12 @@ pub fn Shelf.mended(found: [Entry], next_id: Int) -> Shelf {
       kept == Entry { ..found[at], id: kept.id }
         and kept.id < free_id
         and every earlier in 0..at { entries[earlier].id != kept.id }
+    }
+
+    invariant every at, kept in entries {
+      kept.id == found[at].id
+        or (every other in found { other.id < kept.id }
+          and any earlier in 0..at { found[earlier].id == found[at].id })
     }
 
     if entries.any(earlier => earlier.id == entry.id) {
@@ -246,4 +256,82 @@ pub fn Shelf.remove(edit self, id: Int) {
   if @entries.size == 1 and @entries[0].id == id { @add("", fresh_picture) }
   at = @entries.find_where(entry => entry.id == id) else return
   _ = @entries.remove(at)
+}
+
+// Steps don't count, since another tab may have dropped some to make room.
+fn Entry.is_same_version(self, other: Entry) -> Bool {
+  @id == other.id and @name == other.name and @design == other.design
+}
+
+spec fn has_with_any_id(entries: [Entry], entry: Entry) -> Bool {
+  any other in entries { other == Entry { ..entry, id: other.id } }
+}
+
+// Adds the changes that this tab couldn't save to what other tabs have saved meanwhile. Both began
+// from `base`. Where both changed a picture, both versions are kept.
+pub fn Shelf.merged(base: Shelf, ours: Shelf, theirs: Shelf) -> Shelf {
+  // Every picture that was started or changed here is kept, and the open one stays open.
+  claim every entry in ours.entries {
+    base.entries.has(entry) or has_with_any_id(result.entries, entry)
+  }
+
+  claim base.entries.has(ours.entries[0])
+    or result.entries[0] == Entry { ..ours.entries[0], id: result.entries[0].id }
+
+  // Of the saved pictures, only a version that was changed or deleted here can go.
+  claim every entry in theirs.entries {
+    result.entries.has(entry) or is_outdated(entry, base, ours)
+  }
+
+  // No other picture is there, so none that was deleted comes back unless it had changed.
+  claim every entry in result.entries {
+    (theirs.entries.has(entry) and not is_outdated(entry, base, ours))
+      or has_with_any_id(ours.entries.filter(own => not base.entries.has(own)), entry)
+      or entry == Entry { id: max(ours.next_id, theirs.next_id), name: "", design: fresh_picture }
+  }
+
+  if theirs == base { return ours }
+  standing = theirs.entries.filter(entry => not is_outdated(entry, base, ours))
+  waiting = ours.entries.filter(entry => not base.entries.has(entry))
+  next_id = max(ours.next_id, theirs.next_id)
+  found = standing + waiting
+  var shelf = Shelf.mended(
+    if found.is_empty() { [Entry { id: next_id, name: "", design: fresh_picture }] } else { found },
+    next_id,
+  )
+  prove every at, entry in waiting { found[standing.size + at] == entry }
+  prove every entry in waiting { has_with_any_id(shelf.entries, entry) }
+  prove every at, entry in shelf.entries {
+    if at < standing.size {
+      entry == standing[at]
+    } else {
+      found.is_empty() or has_with_any_id(waiting, entry)
+    }
+  }
+
+  shelf.loss = if ours.loss == base.loss { theirs.loss } else { ours.loss }
+
+  // Those that have been open here come first, but a backup's pictures stay at the end.
+  ids = shelf.entries[standing.size..].map(entry => entry.id)
+  restored = ours.entries.reversed().find_where(entry => entry.id < base.next_id) else 0
+  open_id = if base.entries.has(ours.entries[0]) { ours.entries[0].id } else { ids[0] }
+  shelf.bring_forward(open_id, ids[..waiting.size - restored])
+  shelf
+}
+
+fn Shelf.bring_forward(edit self, first: Int, next: [Int]) {
+  claim every entry: Entry { @entries.has(entry) == (old @entries).has(entry) }
+  claim every entry in old @entries { entry.id != first or @entries[0] == entry }
+
+  for id in reverse next {
+    invariant every entry: Entry { @entries.has(entry) == (old @entries).has(entry) }
+
+    @open(id)
+  }
+
+  @open(first)
+}
+
+fn is_outdated(entry: Entry, base: Shelf, ours: Shelf) -> Bool {
+  base.entries.any(before => before.is_same_version(entry) and not ours.entries.has(before))
 }

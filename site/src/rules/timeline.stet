@@ -40,6 +40,9 @@ pub fn Timeline.leads_to(self, entry: Entry) -> Bool {
   entry.id == @id and entry.design == @now and entry.steps == @past.last_items(entry.steps.size)
 }
 
+// The picture has had to take a new id.
+pub fn Timeline.move_to(edit self, id: Int) { @id = id }
+
 pub fn Timeline.record(edit self, design: Design) {
   // The only step that a change adds is the picture as it was.
   claim @id == old @id and @now == design and @future.is_empty()

@@ -68,6 +68,22 @@ test "a damaged picture in a backup doesn't hide the rest, and is warned of unti
   expect own_names(tab) == ["C", "Time for tea", "A"]
 }
 
+test "a tab that couldn't save doesn't skip a picture that another tab has deleted since" {
+  set_time_limit(120s)
+  (first, second) = (open_tab("/"), open_tab("/"))
+  pick(first, "Start from Night owl")
+  first.set_storage_full(true)
+  first.click("New")
+  first.set_storage_full(false)
+  for label in ["Pictures", "Save a backup"] { second.click(label) }
+  expect becomes_true(20s, () => second.downloads().size == 1)
+  delete(second, "Time for tea")
+  first.click("Pictures")
+  expect open_backup(first, second.downloads()[0].body)
+    == "1 added, 1 skipped as already here, 0 couldn't be read."
+  expect first.texts(css(".own .name")) == ["Untitled", "Night owl", "Time for tea"]
+}
+
 test "a backup has the givens, and a picture is skipped only if they match too" {
   set_time_limit(120s)
   tab = open_design(given_teacup())

@@ -3,6 +3,7 @@
 import json { Json }
 import storage
 
+import ./studio
 import ./unsaved
 
 pub table AnswerPlace | label: Str {
@@ -19,12 +20,40 @@ pub data Setup {
 
 pub Setup is Json
 
-live saved = storage.slot("print-setup", Setup {}, shows_notice: false)
+const setup_key = "print-setup"
+
+live saved = storage.slot(setup_key, Setup {}, shows_notice: false)
 
 pub live current = @saved.value
 pub live is_waiting = @saved.has_failed
 
+// While choices wait for room, this is what was saved when this tab last looked.
+var base = Setup {}
+
 pub fn choose(setup: Setup) {
-  @saved.set(setup)
-  if @saved.has_failed { unsaved.warn_again() }
+  write(setup)
+  if @is_waiting { unsaved.warn_again() }
+  studio.save_waiting()
+}
+
+pub fn save_waiting() {
+  if @is_waiting { write(@current) }
+}
+
+// Saves just the choices that were made in this tab, over whatever another has saved meanwhile.
+fn write(ours: Setup) {
+  before = if @is_waiting { @base } else { @current }
+  newest = json.try_decode<Setup>(Storage.get(:local, setup_key) else "") else before
+  @saved.set(Setup {
+    headline: latest(before.headline, ours.headline, newest.headline),
+    setter: latest(before.setter, ours.setter, newest.setter),
+    explains_rules: latest(before.explains_rules, ours.explains_rules, newest.explains_rules),
+    answer_place: latest(before.answer_place, ours.answer_place, newest.answer_place),
+  })
+
+  @base = newest
+}
+
+fn latest<T: Equal + Copy>(before: T, ours: T, theirs: T) -> T {
+  if ours == before { theirs } else { ours }
 }

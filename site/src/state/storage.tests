@@ -114,6 +114,21 @@ test "a picture that couldn't be saved is saved once another tab has made room" 
   }
 }
 
+test "steps that another tab has saved give way to a picture that's waiting" {
+  set_time_limit(120s)
+  first = open_with_no_room()
+  second = open_tab("/")
+  first.click("New")
+  for label in ["Pictures", "Delete Large", "Delete", "Open Huge"] { second.click(label) }
+  for _ in 0..5 { second.press_in("Your picture", "i") }
+  wait(1s)
+  expect step_counts(second) == [5, 0]
+  drag(first, [(0, 0)])
+  expect not first.is_visible(full_warning) and own_names(first) == ["Untitled", "Huge", "Small"]
+  [1, huge_steps, 0] = step_counts(first) else panic("the new picture should keep its step")
+  expect huge_steps < 5
+}
+
 test "the warning comes back at the next change that isn't saved" {
   set_time_limit(120s)
   tab = open_with_no_room()

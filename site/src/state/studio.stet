@@ -12,6 +12,7 @@ import ../rules/samples
 import ../rules/shelf { Shelf, Work }
 import ../rules/stroke { Stroke }
 import ../rules/timeline { Timeline }
+import ./print_setup
 import ./unsaved
 
 pub type Tool = pen | bucket | give
@@ -38,6 +39,9 @@ pub live open_entry = @entries[0]
 // The picture and its givens, without the stroke that's under way.
 live kept = @open_entry.design
 
+// While changes wait for room, this is what was saved when this tab last looked.
+var base: Shelf? = none
+
 var history = Timeline.of(@open_entry)
 
 // It's over the givens' mask if the tool is Give, and otherwise over the picture.
@@ -59,9 +63,15 @@ pub live can_redo = not @history.future.is_empty()
 // Undo never has another picture's steps, or those of a state that has been replaced.
 tested claim @history.id == @open_entry.id and @history.now == @kept
 
+fn fresh_shelf() -> Shelf { Shelf("Time for tea", Design(samples.teacup)) }
+
 fn read_fallback() -> Shelf {
-  fresh = Shelf("Time for tea", Design(samples.teacup))
-  rescued(Storage.get(:unsent, shelf_key) else return fresh, fresh)
+  rescued(Storage.get(:unsent, shelf_key) else return fresh_shelf(), fresh_shelf())
+}
+
+// It's none if the saved text is damaged.
+fn read_newest() -> Shelf? {
+  json.try_decode<Shelf>(Storage.get(:unsent, shelf_key) else return fresh_shelf())
 }
 
 fn catch_up() {
@@ -174,17 +184,46 @@ pub fn open(id: Int) { save(it => it.open(id)) }
 pub fn delete(id: Int) { save(it => it.remove(id)) }
 
 // Returns how many of them were new.
-pub fn restore(works: [Work]) -> Int { save(it => it.restore(works)) }
+pub fn restore(works: [Work]) -> Int {
+  // Otherwise a picture that another tab has deleted could be skipped as already here.
+  save_waiting()
+  save(it => it.restore(works))
+}
+
+pub fn save_waiting() {
+  if @is_waiting {
+    write(_ => {})
+  }
+}
 
 fn save<R: Owned>(make_change: pure fn(edit Shelf) -> R) -> R {
+  outcome = write(make_change)
+  if @is_waiting { unsaved.warn_again() }
+  print_setup.save_waiting()
+  outcome
+}
+
+fn write<R: Owned>(make_change: pure fn(edit Shelf) -> R) -> R {
   // Catching up with another tab partway through mustn't cost the steps that lead to this change.
-  ours = @history
-  outcome = @saved.change(make_change)
+  var ours = @history
+  (before, outcome) = @saved.change(it => (copy it, make_change(edit it)))
+  if @saved.has_failed and @base is some(base) { merge_with_newest(base, edit ours) }
   if @saved.has_failed { make_room() }
-  if @saved.has_failed { unsaved.warn_again() }
+  @base = if @saved.has_failed { @base else before } else { none }
   @history = ours
   follow_open_entry()
   outcome
+}
+
+// Once a save has failed, the slot neither takes in another tab's changes nor saves over them.
+// This waits for a change here, or else the other tab could go on to open a different picture in
+// both.
+fn merge_with_newest(base: Shelf, edit ours: Timeline) {
+  newest = read_newest() else base
+  stays_open = ours.id == @open_entry.id and not base.entries.has(@open_entry)
+  @saved.set(Shelf.merged(base, @saved.value, newest))
+  @base = newest
+  if stays_open { ours.move_to(@open_entry.id) }
 }
 
 // Saved steps give way to pictures. Each try writes the whole shelf, so it drops twice as many.

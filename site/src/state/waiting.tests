@@ -3,9 +3,9 @@ import json
 import random
 import test_tabs { BrowserTab, css, open_tab, wait }
 
-import ../helpers { full_warning, own_names, pick, saved_text }
+import ../helpers { cells_in, drag, full_warning, open_with, own_names, pick, saved_text }
 import ../rules/helpers as rule_helpers { design_of }
-import ../rules/shelf { Shelf }
+import ../rules/shelf { Shelf, fresh_picture }
 
 with test_tabs
 
@@ -90,4 +90,28 @@ test "the printout's setup is warned of and waits too, and either kind of change
   first.click("Print")
   expect first.value("Headline") == "Summer" and first.value("Set by") == "Ada"
   expect own_names(first).has("Elevenses")
+}
+
+test "if another tab has changed or deleted a picture that's waiting, it's saved as one of its own" {
+  set_time_limit(120s)
+  (first, second) = (open_with("#.. ..."), open_tab("/"))
+  first.set_storage_full(true)
+  for _ in 0..22 { first.press_in("Your picture", "d") }
+  first.set_storage_full(false)
+  is_deleted = each(false, true)
+  if is_deleted {
+    for label in ["Pictures", "Delete Test card", "Delete", "Close"] { second.click(label) }
+  } else {
+    second.press_in("Your picture", "s")
+  }
+
+  wait(1s)
+  drag(first, [(2, 1)])
+  theirs = if is_deleted { fresh_picture } else { design_of("... #..") }
+  expect json.decode<Shelf>(saved_text(first)).entries.map(entry => entry.design)
+    == [design_of(".#. ..#"), theirs]
+
+  // It still has all its steps, which is more than are saved.
+  for _ in 0..23 { first.press("ctrl+z") }
+  expect cells_in(first, ".surface .ink") == "0,0" and first.is_disabled("Undo")
 }
