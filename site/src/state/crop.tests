@@ -1,7 +1,13 @@
 // What resizing alone has cropped can be brought back.
+import json
+import random
 import test_tabs { BrowserTab, open_tab, role, wait }
 
-import ../helpers { cells_in, drag, givens_on, open_with, pick }
+import ../helpers { cells_in, drag, givens_on, open_design, open_with, pick, saved_text }
+import ../rules/design { Design }
+import ../rules/grid { Side }
+import ../rules/model { speckled, with_some_givens }
+import ../rules/shelf { Shelf }
 
 with test_tabs
 
@@ -53,3 +59,44 @@ test "they don't once the picture has changed in another way" {
   set_width(tab, 15)
   expect ink(tab) == "5,0 5,2 6,2 7,2 8,2 9,2"
 }
+
+type Act = nothing | reload | look_elsewhere | rename | wait_for_room | invert
+
+test "in either tab, a size is cut from the picture as it was last changed, whatever came between" {
+  set_time_limit(5m)
+  seed = each(0..6)
+  var whole = with_some_givens(speckled(9, 9, u32(seed), percent: 80), u32(seed), percent: 20)
+  var dice = random.new(seed)
+  tabs = [open_design(whole), open_tab("/")]
+  for label in ["New", "Pictures", "Open Time for tea"] { tabs[0].click(label) }
+  var name = "Time for tea"
+  for turn in 0..12 {
+    tab = tabs[dice.below(2)]
+    match Act.all[dice.below(Act.all.size)] {
+      :nothing => {}
+      :reload => for either in tabs { either.reload() }
+      :look_elsewhere => for title in ["Untitled", name] { pick(tab, "Open {title}") }
+      :rename => {
+        name = "No. {turn}"
+        tab.type("Picture's name", name)
+      }
+      :wait_for_room => {
+        tab.set_storage_full(true)
+        set_width(tab, 13)
+        tab.set_storage_full(false)
+      }
+      :invert => {
+        tab.press_in("Your picture", "i")
+        whole = open_one(tab)
+      }
+    }
+
+    (width, height) = (Side(2 + dice.below(11)), Side(2 + dice.below(11)))
+    set_width(tab, width)
+    tab.type(role(:field, "Height"), "{height}")
+    expect open_one(tab) == whole.resized(width, height)
+    wait(1s)
+  }
+}
+
+fn open_one(tab: BrowserTab) -> Design { json.decode<Shelf>(saved_text(tab)).entries[0].design }
