@@ -46,7 +46,14 @@ pub const lenient = json.Options { allow_duplicates: true, keep_deeper_raw: true
 fn entry_in(item: json.Node) -> Entry? {
   steps =
     (item.at("steps").as_list() else json.no_items).filter_map(step => Text(try step.as_text()))
-  Entry { id: id_in(item.at("id")), name: name_in(item), design: try design_in(item), steps }
+  uncropped = item.at("uncropped").as_text().map(text => Text(text))
+  Entry {
+    id: id_in(item.at("id")),
+    name: name_in(item),
+    design: try design_in(item),
+    steps,
+    uncropped,
+  }
 }
 
 // A huge id is taken for damage, since it could leave no room for the next.

@@ -10,8 +10,15 @@ part proofs/shelf
 pub const fresh_picture = Design(blank(15, 15))
 
 // `steps` has the picture's earlier states, oldest first. They're kept in its entry, so that they
-// go wherever it goes, whatever becomes of its id.
-pub data Entry { key id: Int, name: Text, design: Design, steps: List<Snapshot> = [] }
+// go wherever it goes, whatever becomes of its id. So is `uncropped`, which is the picture from
+// before it was resized, for as long as only its size has changed.
+pub data Entry {
+  key id: Int,
+  name: Text,
+  design: Design,
+  steps: List<Snapshot> = [],
+  uncropped: Snapshot? = none,
+}
 
 pub fn Entry.title(self) -> Str {
   if @name.is_blank() { "Untitled" } else { @name.trim() }
@@ -23,6 +30,7 @@ pub data SavedEntry {
   rows: List<Text>,
   givens: List<Text>?,
   steps: List<Snapshot> = [],
+  uncropped: Snapshot?,
 }
 
 pub Entry is StandIn {
@@ -35,6 +43,7 @@ pub Entry is StandIn {
       rows: to_text(@design.picture),
       givens: @design.givens_text(),
       steps: @steps,
+      uncropped: @uncropped,
     }
   }
 
@@ -44,6 +53,7 @@ pub Entry is StandIn {
       name: saved.name,
       design: try Design.parse(saved.rows, saved.givens),
       steps: saved.steps,
+      uncropped: saved.uncropped,
     }
   }
 }
@@ -216,15 +226,23 @@ pub fn Shelf.rename(edit self, id: Int, name: Str) {
   @entries[at].name = name
 }
 
-pub fn Shelf.has_steps(self) -> Bool { @entries.any(entry => not entry.steps.is_empty()) }
+pub fn Shelf.has_steps(self) -> Bool {
+  @entries.any(entry => not entry.steps.is_empty() or entry.uncropped is not none)
+}
 
-// The oldest steps of the picture that was open longest ago are the first to go.
+// The oldest steps of the picture that was open longest ago are the first to go. What was cropped
+// from a picture counts as its last step.
 pub fn Shelf.drop_steps(edit self, count: Size) {
   // Making room costs no picture, and leaves each one its own latest steps.
   claim @entries.size == old @entries.size
   claim every at, entry in old @entries {
-    @entries[at] == Entry { ..entry, steps: @entries[at].steps }
+    @entries[at] == Entry { ..entry, steps: @entries[at].steps, uncropped: @entries[at].uncropped }
       and @entries[at].steps == entry.steps.last_items(@entries[at].steps.size)
+  }
+
+  claim every at, entry in old @entries {
+    @entries[at].uncropped == entry.uncropped
+      or (@entries[at].uncropped is none and @entries[at].steps.is_empty())
   }
 
   claim @next_id == old @next_id
@@ -234,6 +252,7 @@ pub fn Shelf.drop_steps(edit self, count: Size) {
     dropped = min(left, @entries[at].steps.size)
     @entries[at].steps.remove_range(0, dropped)
     left -= dropped
+    if left > 0 and @entries[at].uncropped.take() is not none { left -= 1 }
   }
 }
 
@@ -258,7 +277,7 @@ pub fn Shelf.remove(edit self, id: Int) {
   _ = @entries.remove(at)
 }
 
-// Steps don't count, since another tab may have dropped some to make room.
+// Steps and what was cropped don't count, since another tab may have dropped them to make room.
 fn Entry.is_same_version(self, other: Entry) -> Bool {
   @id == other.id and @name == other.name and @design == other.design
 }

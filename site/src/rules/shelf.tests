@@ -30,6 +30,15 @@ test steps_after_dropping {
   9 => "|"
 }
 
+test "what was cropped from a picture goes after its steps" {
+  var shelf = Shelf("Ant", fresh_picture)
+  shelf.update(Entry { ..shelf.entries[0], steps: ["a"], uncropped: "whole" })
+  shelf.drop_steps(1)
+  expect shelf.entries[0].uncropped == "whole" and shelf.has_steps()
+  shelf.drop_steps(1)
+  expect shelf.entries[0].uncropped is none and not shelf.has_steps()
+}
+
 fn is_readable(ids: [Int], next_id: Int) -> Bool {
   entries = ids.map(id => `{"name":"","rows":["#.","##"],"id":` + "{id}}").join(",")
   json.try_decode<Shelf>(`{"entries":[` + entries + `],"next_id":` + "{next_id}}") is not none

@@ -1,5 +1,6 @@
-// The open picture, and the states that Undo and Redo can bring back.
+// The open picture, and what Undo, Redo and a larger size can bring back.
 import ./design { Design }
+import ./grid { Side }
 import ./shelf { Entry }
 import ./snapshot { Snapshot, packed, unpacked }
 
@@ -12,18 +13,30 @@ pub type Timeline {
   pub readonly now: Design,
   pub readonly past: List<Snapshot>,
   pub readonly future: List<Snapshot> = [],
+  // The picture from before it was resized, for as long as only its size has changed.
+  pub readonly uncropped: Design? = none,
 }
+  claim if @uncropped is some(whole) { resizes_to(whole, @now) }
   claim every step in @past { unpacked(step) is not none }
   claim every step in @future { unpacked(step) is not none }
 
-// A damaged step is passed over.
+fn resizes_to(whole: Design, design: Design) -> Bool {
+  whole.resized(design.picture.width, design.picture.height) == design
+}
+
+fn uncropped_in(entry: Entry) -> Design? {
+  whole = try unpacked(try entry.uncropped)
+  if resizes_to(whole, entry.design) { whole } else { none }
+}
+
+// A damaged step is passed over, and so is an uncropped picture that this one wasn't cut from.
 pub fn Timeline.of(entry: Entry) -> Timeline {
   // It starts with that picture's own steps, and no others.
   claim result.id == entry.id and result.now == entry.design and result.future.is_empty()
   claim result.past == entry.steps.filter(step => unpacked(step) is not none)
 
   past = entry.steps.filter(step => unpacked(step) is not none)
-  Timeline { id: entry.id, now: entry.design, past }
+  Timeline { id: entry.id, now: entry.design, past, uncropped: uncropped_in(entry) }
 }
 
 pub fn Timeline.to_entry(self, name: Str) -> Entry {
@@ -32,7 +45,16 @@ pub fn Timeline.to_entry(self, name: Str) -> Entry {
   claim result.steps == @past.last_items(20)
   claim @leads_to(result)
 
-  Entry { id: @id, name, design: @now, steps: @past.last_items(steps_saved) }
+  // What was cropped is still there when the picture is opened again.
+  claim Timeline.of(result).uncropped == @uncropped
+
+  Entry {
+    id: @id,
+    name,
+    design: @now,
+    steps: @past.last_items(steps_saved),
+    uncropped: @uncropped.map(whole => packed(whole)),
+  }
 }
 
 // It still does if the entry has been renamed, or has given up steps to make room.
@@ -45,12 +67,27 @@ pub fn Timeline.move_to(edit self, id: Int) { @id = id }
 
 pub fn Timeline.record(edit self, design: Design) {
   // The only step that a change adds is the picture as it was.
-  claim @id == old @id and @now == design and @future.is_empty()
+  claim @id == old @id and @now == design and @future.is_empty() and @uncropped is none
   claim @past == (old @past + [packed(old @now)]).last_items(200)
 
   @past = (@past + [packed(@now)]).last_items(steps_while_open)
-  @now = design
+  (@now, @uncropped) = (design, none)
   @future.clear()
+}
+
+pub fn Timeline.whole(self) -> Design { @uncropped else @now }
+
+// A keyboard passes through other sizes on its way to the one that's wanted, so each size is cut
+// from the same picture.
+pub fn Timeline.resize(edit self, width: Side, height: Side) {
+  // It's one step, and it leaves the picture that the next size is cut from as it was.
+  claim @id == old @id and @now == (old @whole()).resized(width, height) and @future.is_empty()
+  claim @past == (old @past + [packed(old @now)]).last_items(200)
+  claim @whole() == old @whole()
+
+  whole = @whole()
+  @record(whole.resized(width, height))
+  if @now != whole { @uncropped = whole }
 }
 
 pub fn Timeline.undo(edit self) {
@@ -66,6 +103,7 @@ pub fn Timeline.undo(edit self) {
   step = @past.pop() else return
   @future.push(packed(@now))
   @now = unpacked(step) else panic("every step can be read")
+  @uncropped = none
 }
 
 pub fn Timeline.redo(edit self) {
@@ -80,4 +118,5 @@ pub fn Timeline.redo(edit self) {
   step = @future.pop() else return
   @past.push(packed(@now))
   @now = unpacked(step) else panic("every step can be read")
+  @uncropped = none
 }

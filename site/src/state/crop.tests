@@ -60,6 +60,21 @@ test "they don't once the picture has changed in another way" {
   expect ink(tab) == "5,0 5,2 6,2 7,2 8,2 9,2"
 }
 
+test "they outlast damage to another picture, and damage to them costs nothing else" {
+  tab = open_with("#.##.# ......")
+  set_width(tab, 2)
+  (sound, damage, expected) = each(
+    (`}]`, `},null]`, "0,0 2,0 3,0 5,0"),
+    (`"uncropped":"`, `"uncropped":"!`, "2,0 3,0"),
+    (`"uncropped":`, `"uncropped":7,"was":`, "2,0 3,0"),
+    (`"##"`, `"#."`, "2,0"),
+  )
+  tab.store(:unsent, "shelf", saved_text(tab).replace(sound, damage))
+  tab.reload()
+  set_width(tab, 6)
+  expect ink(tab) == expected
+}
+
 type Act = nothing | reload | look_elsewhere | rename | wait_for_room | invert
 
 test "in either tab, a size is cut from the picture as it was last changed, whatever came between" {

@@ -47,9 +47,6 @@ var history = Timeline.of(@open_entry)
 // It's over the givens' mask if the tool is Give, and otherwise over the picture.
 var stroke: Stroke<Bool>? = none
 
-// The picture from before it was resized, for as long as only its size has changed.
-var uncropped: Design? = none
-
 pub var tool = Tool.pen
 pub var is_mirrored = false
 pub var is_plain_view = false
@@ -134,16 +131,11 @@ pub fn change(changed: fn(Design) -> Design) {
 
 pub fn remove_givens() { change(design => Design(design.picture)) }
 
-// A keyboard passes through other sizes on its way to the one that's wanted, so each size is cut
-// from the same picture.
 pub fn resize(width: Side, height: Side) {
   end_stroke()
-  whole = @uncropped else @kept
-  sized = whole.resized(width, height)
-  keep(sized)
-
-  // Saving can bring in another tab's picture.
-  if @kept == sized { @uncropped = whole }
+  if width == @kept.picture.width and height == @kept.picture.height { return }
+  @history.resize(width, height)
+  save_history()
 }
 
 fn keep(design: Design) {
@@ -167,7 +159,6 @@ pub fn step_forward() {
 }
 
 fn save_history() {
-  @uncropped = none
   entry = @history.to_entry(@open_entry.name)
   save(it => it.update(entry))
 }
@@ -250,5 +241,5 @@ fn make_room() {
 // Otherwise Undo, a resize or the end of a stroke would save an old picture over a different one.
 fn follow_open_entry() {
   if @history.leads_to(@open_entry) { return }
-  (@history, @stroke, @uncropped) = (Timeline.of(@open_entry), none, none)
+  (@history, @stroke) = (Timeline.of(@open_entry), none)
 }
