@@ -1,0 +1,95 @@
+// A stroke marks only the cells that its own finger, mouse or keys went over.
+import random
+import test_tabs { BrowserTab, css }
+
+import ../helpers { cells_in, open_with, point_at }
+import ../rules/drawing { middle }
+import ../rules/grid { Cell, Grid }
+import ../rules/picture { blank }
+
+with test_tabs
+
+const side = 9
+
+type Hand = mouse | finger | keys
+
+table Step | key: Str | x: Int | y: Int {
+  left     | "left"   | -1     | 0
+  right    | "right"  | 1      | 0
+  up       | "up"     | 0      | -1
+  down     | "down"   | 0      | 1
+}
+
+// The keys start from wherever the cursor is.
+fn press(tab: BrowserTab, hand: Hand, cell: Cell) {
+  match hand {
+    :mouse => {
+      point_at(tab, cell.x, cell.y)
+      tab.pointer_down()
+    }
+    :finger => tab.finger_down(css(".surface"), F64(middle(cell.x)), F64(middle(cell.y)))
+    :keys => tab.key_down("space")
+  }
+}
+
+fn move(tab: BrowserTab, hand: Hand, step: Step, to: Cell) {
+  match hand {
+    :mouse => point_at(tab, to.x, to.y)
+    :finger => tab.finger_move(css(".surface"), F64(middle(to.x)), F64(middle(to.y)))
+    :keys => tab.press(step.key)
+  }
+}
+
+fn lift(tab: BrowserTab, hand: Hand) {
+  match hand {
+    :mouse => tab.pointer_up()
+    :finger => tab.finger_up()
+    :keys => tab.key_up("space")
+  }
+}
+
+test "whatever another hand does meanwhile, a stroke marks just its own cells" {
+  set_time_limit(5m)
+  (owner, seed) = (each(Hand.mouse, Hand.finger, Hand.keys), each(0..3))
+  var dice = random.new(seed)
+  tab = open_with((".".repeat(side) + " ").repeat(side))
+  mode = ["Pen", "Mirror", "Try it"][seed]
+  tab.click(mode)
+
+  grid = blank(side, side)
+  var cell = Cell { x: 3, y: 4 }, passed: List<Cell> = [cell]
+  point_at(tab, cell.x, cell.y)
+  tab.focus(css(".surface"))
+  press(tab, owner, cell)
+  for turn in 0..8 {
+    other = Hand.all.filter(hand => hand != owner)[turn % 2]
+    stray = Cell { x: dice.below(side), y: dice.below(side) }
+    is_pressed = other == :finger or dice.below(2) == 0
+    if is_pressed { press(tab, other, stray) }
+    move(tab, other, Step.all[dice.below(4)], stray)
+    if is_pressed { lift(tab, other) }
+
+    step = Step.all[dice.below(4)]
+    cell = grid.nearest(cell.moved(step.x, step.y))
+    move(tab, owner, step, cell)
+    passed.push(cell)
+  }
+
+  lift(tab, owner)
+  if mode == "Mirror" { passed += passed.map(own => grid.opposite(own)) }
+  expected = Grid.filled_by(side, side, (x, y) => passed.has(Cell { x, y })).cells_with(true)
+  expect cells_in(tab, ".surface .ink") == expected.map(it => "{it.x},{it.y}").join(" ")
+  tab.click("Undo")
+  expect cells_in(tab, ".surface .ink") == ""
+}
+
+test "a stroke that goes on after a spell with the bucket cuts no corner" {
+  tab = open_with("..... ".repeat(5))
+  press(tab, :mouse, Cell { x: 0, y: 0 })
+  tab.press("b")
+  for (x, y) in [(4, 0), (4, 3)] { point_at(tab, x, y) }
+  tab.press("p")
+  point_at(tab, 4, 4)
+  lift(tab, :mouse)
+  expect cells_in(tab, ".surface .ink") == "0,0 4,4"
+}
