@@ -29,6 +29,8 @@ pub fn Stroke.extend_to<T: Copy>(edit self, end: Cell) {
   @last = end
 }
 
+pub fn Stroke.skip_to<T>(edit self, end: Cell) { @last = end }
+
 fn rounded(dividend: Int, divisor: Int) -> Int { (2 * dividend + divisor).floor_div(2 * divisor) }
 
 // The pointer may leave the grid and come back.

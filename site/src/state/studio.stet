@@ -106,7 +106,10 @@ fn poured(cell: Cell, is_filling: Bool) -> Picture {
 }
 
 pub fn extend_stroke(cell: Cell) {
-  if @tool != :bucket and edit @stroke is some(stroke) { stroke.extend_to(cell) }
+  if edit @stroke is some(stroke) {
+    // The bucket only fills where it's pressed, but the pen may take over from wherever it's got to.
+    if @tool == :bucket { stroke.skip_to(cell) } else { stroke.extend_to(cell) }
+  }
 }
 
 pub fn end_stroke() {

@@ -9,6 +9,8 @@ import ./board { Bands, Board }
 // `is_secondary` is for the right mouse button, or a press with Shift held.
 pub data Press { cell: Cell, is_secondary: Bool }
 
+type Holder = nobody | keys | pointer(press: PointerEvent)
+
 const right_button = 2
 
 table arrow_step(key: Str) -> (Int, Int)? {
@@ -36,8 +38,8 @@ pub view Surface(
   var cursor = Cell { x: 0, y: 0 }
   var is_pointed_at = false
 
-  // Only the pointer that began a stroke can go on with it, so a resting palm draws nothing.
-  var holder: PointerEvent? = none
+  // Only what began a stroke can go on with it, so a resting palm or a nudged mouse draws nothing.
+  var holder = Holder.nobody
   var has_dragged = false
 
   live shown_cursor = inked.nearest(@cursor)
@@ -46,41 +48,45 @@ pub view Surface(
     frame.cell_at(event.x / event.width, event.y / event.height)
   }
 
+  fn is_held_by(event: PointerEvent) -> Bool { @holder is :pointer(press) and press.id == event.id }
+
+  fn is_open_to(event: PointerEvent) -> Bool { @holder is :nobody or is_held_by(event) }
+
   fn press_pointer(event: PointerEvent) {
     cell = cell_under(event)
-    if (@holder?.id else event.id) != event.id or not inked.has(cell) { return }
+    if not is_open_to(event) or not inked.has(cell) { return }
     if event.button != 0 and event.button != right_button { return }
     if gestures.repeats_click(event) { return }
-    (@holder, @has_dragged, @cursor) = (event, false, cell)
+    (@holder, @has_dragged, @cursor) = (:pointer(event), false, cell)
     on.press(Press { cell, is_secondary: event.button == right_button or event.shift })
   }
 
   fn move_pointer(event: PointerEvent) {
-    if (@holder?.id else event.id) != event.id { return }
-    if @holder is some(press) and gestures.is_drag(press, event) { @has_dragged = true }
+    if not is_open_to(event) { return }
+    if @holder is :pointer(press) and gestures.is_drag(press, event) { @has_dragged = true }
     cell = cell_under(event)
     @is_pointed_at = inked.has(cell)
     if cell == @cursor { return }
     @cursor = cell
-    if @holder is not none { on.move(cell) }
+    if is_held_by(event) { on.move(cell) }
   }
 
   fn lift_pointer(event: PointerEvent) {
     // The page mustn't note this as a click, since two quick presses here are both meant.
     event.stop_propagation()
     gestures.note_lift(event)
-    if @holder?.id == event.id { release() }
+    if is_held_by(event) { release() }
   }
 
   // The browser has taken over. A pinch has to leave no mark, but an interrupted drag is kept.
   fn cancel_pointer(event: PointerEvent) {
-    if @holder?.id != event.id { return }
-    @holder = none
+    if not is_held_by(event) { return }
+    @holder = :nobody
     if @has_dragged { on.release() } else { on.abandon() }
   }
 
   fn release() {
-    @holder = none
+    @holder = :nobody
     on.release()
   }
 
@@ -89,13 +95,14 @@ pub view Surface(
     if event.ctrl or event.meta or event.alt { return }
     if event.key == " " {
       event.prevent_default()
-      if not event.repeat {
-        on.press(Press { cell: @shown_cursor, is_secondary: event.shift })
-      }
+      if event.repeat or @holder is :pointer(_) { return }
+      @holder = :keys
+      on.press(Press { cell: @shown_cursor, is_secondary: event.shift })
     } else if arrow_step(event.key) is some((across, down)) {
       event.prevent_default()
+      if @holder is :pointer(_) { return }
       @cursor = inked.nearest(@shown_cursor.moved(across, down))
-      on.move(@cursor)
+      if @holder is :keys { on.move(@cursor) }
     }
   }
 
@@ -114,7 +121,7 @@ pub view Surface(
       on.pointerleave={@is_pointed_at = false}
       on.contextmenu={event.prevent_default()}
       on.keydown={press_key(event)}
-      on.keyup={if event.key == " " { release() }}
+      on.keyup={if event.key == " " and @holder is :keys { release() }}
       on.blur={release()}
     >
       <Bands frame={frame} clues={clues}/>
