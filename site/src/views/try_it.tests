@@ -1,6 +1,10 @@
-import test_tabs { BrowserTab, css }
+import test_tabs { BrowserTab, css, open_blank_tab, wait }
 
-import ../helpers { cells_in, drag, given_teacup, givens_on, open_design, open_with, row_clues }
+import ../helpers {
+  cells_in, drag, given_teacup, givens_on, open_design, open_with, pick, point_at, row_clues,
+  saved_picture,
+}
+import ../rules/drawing { middle }
 import ../rules/helpers as rule_helpers { design_of }
 
 with test_tabs
@@ -97,4 +101,45 @@ test "changing the givens ends a try" {
   expect own_marks(tab) == ("1,1", "")
   for label in ["Paint", "Remove givens", "Try it"] { tab.click(label) }
   expect own_marks(tab) == ("", "") and givens_on(tab) == ("", "") and tab.is_disabled("Undo")
+}
+
+test "at the foot of the page, the grid stays put under the stroke that solves the puzzle" {
+  set_time_limit(120s)
+  (width, height, is_touch) = each((360, 640, true), (390, 664, true), (800, 600, false))
+  tab = open_blank_tab()
+  if is_touch { tab.add_touch_screen() }
+  tab.visit("/")
+  pick(tab, "Start from Spare key")
+  key = saved_picture(tab)
+  tab.click("Try it")
+  wait(1s)
+  for cell in key.cells_with(true) {
+    if cell.y != 2 or cell.x < 12 { drag(tab, [(cell.x, cell.y)]) }
+  }
+
+  tab.resize(width, height)
+  tab.scroll_by(css("html"), 0, 2000)
+  wait(1s)
+  before = tab.bounding_box(css(".surface"))
+  if is_touch {
+    tab.finger_down(css(".surface"), 250.0, 50.0)
+  } else {
+    point_at(tab, 12, 2)
+    tab.pointer_down()
+  }
+
+  for x in [13, 14] {
+    if is_touch {
+      tab.finger_move(css(".surface"), F64(middle(x)), 50.0)
+    } else {
+      point_at(tab, x, 2)
+    }
+
+    wait(100ms)
+    expect tab.bounding_box(css(".surface")) == before
+  }
+
+  if is_touch { tab.finger_up() } else { tab.pointer_up() }
+  expect progress(tab) == "Solved!" and cells_in(tab, ".surface .ink").words().list().size == 31
+  expect tab.bounding_box(css(".surface")) == before
 }
