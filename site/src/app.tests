@@ -74,3 +74,34 @@ test "no run of clicks and keys breaks the page" {
   set_time_limit(5m)
   open_tab("/").run_random_steps(150)
 }
+
+// However the page is scrolled, a grid can only move if its place in the page changes, or the
+// page's height does. These dabs pass through everything that the cards can say about the picture
+// or a try.
+test "no stroke moves the grid or changes the page's height, in a window of any shape" {
+  set_time_limit(5m)
+  (width, height) = each((280, 600), (360, 640), (800, 600), (1000, 400))
+  tab = open_with("#. .#")
+  tab.resize(width, height)
+  (label, outcomes) = each(
+    ("Paint", ["Nothing painted yet", "Ready to print", "4 cells undecided"]),
+    ("Try it", ["Solved!", "2 of 4 lines match", "You found a second answer"]),
+  )
+  tab.click(label)
+  tab.focus(css(".surface"))
+  wait(1s)
+  before = tab.bounding_boxes(css(".app, .surface"))
+  var headings = Set<Text>()
+  for keys in ["", "right down", "", "left up", "right", "left down"] {
+    for key in keys.words() { tab.press(key) }
+    for is_down in [true, false] {
+      if is_down { tab.key_down("space") } else { tab.key_up("space") }
+      wait(1s)
+      expect tab.bounding_boxes(css(".app, .surface")) == before
+    }
+
+    headings.add(tab.texts(css("aside [role=status] h2")).join(""))
+  }
+
+  for outcome in outcomes { expect headings.has(outcome) }
+}
