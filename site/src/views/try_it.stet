@@ -61,24 +61,53 @@ pub view TryScreen() {
   </div>
 }
 
+type Outcome = unpainted | unsolved | solved | second_answer
+
+live current_outcome = if studio.current.verdict() == :unpainted {
+  Outcome.unpainted
+} else if not @is_solved {
+  Outcome.unsolved
+} else if attempt.filled == studio.current.design.picture {
+  Outcome.solved
+} else {
+  Outcome.second_answer
+}
+
 view ProgressCard() {
   lines = studio.current.design.picture.width + studio.current.design.picture.height
   met = attempt.clues.count_shared(studio.current.clues)
 
   <section class="attempt-progress" role="status">
-    if studio.current.verdict() == :unpainted {
+    <Report outcome={@current_outcome} met={met} lines={lines}/>
+  </section>
+
+  // The card changes during a stroke. If the page's height followed it, the grid would jump. So all
+  // that it could say lies unseen behind it, and it's as tall as the tallest.
+  for possible in Outcome.all {
+    <section class="spacer" aria-hidden="true">
+      <Report outcome={possible} met={lines} lines={lines}/>
+    </section>
+  }
+}
+
+view Report(outcome: Outcome, met: Int, lines: Int) {
+  match outcome {
+    :unpainted => {
       <h2>"Nothing to solve yet"</h2>
       <p>"Paint a picture first."</p>
-    } else if not @is_solved {
+    }
+    :unsolved => {
       <h2>"{met} of {lines} lines match"</h2>
       <progress aria-label="Lines that match their clues" max={lines} value={met}></progress>
       <p>"A clue fades when its line matches. Nothing that you do here changes your picture."</p>
-    } else if attempt.filled == studio.current.design.picture {
+    }
+    :solved => {
       <h2 class="success"><Icon name={icons.party_popper}/>"Solved!"</h2>
       <p>"Every line matches, and it's the picture that you painted."</p>
-    } else {
+    }
+    :second_answer => {
       <h2 class="warning">"You found a second answer"</h2>
       <p>"Every line matches, but this isn't your picture. A reader could end up here too."</p>
     }
-  </section>
+  }
 }
