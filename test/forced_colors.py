@@ -12,7 +12,8 @@ MEASURE = """async (png, selector) => {
   const bitmap = await createImageBitmap(new Blob([Uint8Array.from(atob(png), it => it.charCodeAt())]));
   const pen = new OffscreenCanvas(bitmap.width, bitmap.height).getContext('2d');
   pen.drawImage(bitmap, 0, 0);
-  return [...document.querySelectorAll(selector)].flatMap(element => {
+  const top = document.querySelector('dialog[open]') ?? document;
+  return [...top.querySelectorAll(selector)].flatMap(element => {
     const box = element.getBoundingClientRect();
     if (!element.checkVisibility({visibilityProperty: true}) || box.width < 3) return [];
     const pixels = pen.getImageData(box.x + 1, box.y + 1, box.width - 2, box.height - 2).data;
@@ -29,16 +30,20 @@ MEASURE = """async (png, selector) => {
   });
 }"""
 
-TEXTS = ".clue text, .preview .ink, .preview .dots"
+TEXTS = "text, :is(h1, h2, p, span, strong, small, footer):not(.sr-only, :empty)"
+
+# A picture mustn't turn into its negative, so each of these has to keep its brightness too.
+DRAWINGS = ".board, .board > path, .thumbnail, .sheet, .swatch"
 
 # This is what WCAG asks of text. A faded clue has less, with or without forced colors.
 GOOD_CONTRAST = 4.5
 
 
-def measure(tab, selector, scheme, forced):
+def measure(tab, selector, scheme, forced, media):
     features = {"prefers-color-scheme": scheme, "forced-colors": forced}
     tab.call(
         "Emulation.setEmulatedMedia",
+        media=media,
         features=[{"name": name, "value": value} for name, value in features.items()],
     )
     tab.run("document.getAnimations().forEach(it => it.finish())")
@@ -48,20 +53,23 @@ def measure(tab, selector, scheme, forced):
     return found
 
 
-def compare(tab, selector, scheme):
-    plain, forced = (measure(tab, selector, scheme, it) for it in ["none", "active"])
+def compare(tab, selector, scheme, media):
+    plain, forced = (measure(tab, selector, scheme, it, media) for it in ["none", "active"])
     return zip(plain, forced, strict=True)
 
 
-def faults_on(tab, screen):
+def faults_on(tab, screen, media="screen"):
     for scheme in ["dark", "light"]:
-        for plain, forced in compare(tab, TEXTS, scheme):
+        for plain, forced in compare(tab, TEXTS, scheme, media):
             if forced["contrast"] < 0.8 * min(plain["contrast"], GOOD_CONTRAST):
                 yield f"{screen}, {scheme}: {plain['name']} has a contrast of {forced['contrast']:.1f}"
+        for plain, forced in compare(tab, DRAWINGS, scheme, media):
+            if abs(forced["brightness"] - plain["brightness"]) > 0.05:
+                yield f"{screen}, {scheme}: {plain['name']} has a brightness of {forced['brightness']:.2f}"
 
 
 def find_faults(tab):
-    tab.call("Emulation.setDeviceMetricsOverride", width=1280, height=1000, deviceScaleFactor=1, mobile=False)
+    tab.call("Emulation.setDeviceMetricsOverride", width=1280, height=2000, deviceScaleFactor=1, mobile=False)
 
     # The teacup gets a blank given and a filled one, and still has shaded cells.
     tab.click("Give")
@@ -80,6 +88,10 @@ def find_faults(tab):
     for screen in ["Try it", "Print"]:
         tab.click(screen)
         yield from faults_on(tab, screen)
+
+    yield from faults_on(tab, "On paper", media="print")
+    tab.click("Pictures")
+    yield from faults_on(tab, "Pictures")
 
 
 with serving(os.environ["SITE"]) as address, Browser() as browser:
