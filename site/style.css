@@ -120,7 +120,7 @@ aside > section {
 }
 
 @media print {
-  html, body { background: white }
+  html, body { background: white; forced-color-adjust: none }
   .app { padding: 0 }
   .app > :not(.printout) { display: none }
 }

@@ -46,6 +46,7 @@ def measure(tab, selector, scheme, forced, media):
         media=media,
         features=[{"name": name, "value": value} for name, value in features.items()],
     )
+    tab.run("new Promise(done => requestAnimationFrame(() => requestAnimationFrame(done)))")
     tab.run("document.getAnimations().forEach(it => it.finish())")
     png = tab.call("Page.captureScreenshot")["data"]
     found = tab.run(f"({MEASURE})({json.dumps(png)}, {json.dumps(selector)})")

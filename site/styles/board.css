@@ -4,6 +4,9 @@
   background: var(--paper);
 }
 
+/* Forced colors would replace the paper and leave the ink, so a drawing keeps both. */
+.paper, .sheet, .thumbnail, .swatch { forced-color-adjust: none }
+
 /* Only the width is set, so that the drawing fills its box and the pointer finds the right cell. */
 .board {
   /* It fits the window, unless that would make its cells too small to hit, or huge. */

@@ -26,3 +26,8 @@ li { margin: 0 }
 .step .number { text-align: end }
 .bar { min-width: 2px; height: 0.6rem; border-radius: 2px; background: var(--blue) }
 .to-come .bar { opacity: 0.25 }
+
+@media (forced-colors: active) {
+  .step[aria-pressed="true"] { background: Highlight }
+  .bar { forced-color-adjust: none }
+}
