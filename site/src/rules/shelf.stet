@@ -277,11 +277,6 @@ pub fn Shelf.remove(edit self, id: Int) {
   _ = @entries.remove(at)
 }
 
-// Steps and what was cropped don't count, since another tab may have dropped them to make room.
-fn Entry.is_same_version(self, other: Entry) -> Bool {
-  @id == other.id and @name == other.name and @design == other.design
-}
-
 spec fn has_with_any_id(entries: [Entry], entry: Entry) -> Bool {
   any other in entries { other == Entry { ..entry, id: other.id } }
 }
@@ -300,6 +295,17 @@ pub fn Shelf.merged(base: Shelf, ours: Shelf, theirs: Shelf) -> Shelf {
   // Of the saved pictures, only a version that was changed or deleted here can go.
   claim every entry in theirs.entries {
     result.entries.has(entry) or is_outdated(entry, base, ours)
+  }
+
+  // So no work of another tab's is lost, and nor is a picture that this tab left alone.
+  claim every entry in theirs.entries {
+    result.entries.has(entry)
+      or any before in base.entries { before.name == entry.name and before.design == entry.design }
+  }
+
+  claim every entry in theirs.entries {
+    result.entries.has(entry)
+      or every own in ours.entries { own.id != entry.id or not base.entries.has(own) }
   }
 
   // No other picture is there, so none that was deleted comes back unless it had changed.
@@ -351,6 +357,12 @@ fn Shelf.bring_forward(edit self, first: Int, next: [Int]) {
   @open(first)
 }
 
+// This tab has changed or deleted that very version. Its steps and its cropped part don't count,
+// since another tab may have dropped them to make room.
 fn is_outdated(entry: Entry, base: Shelf, ours: Shelf) -> Bool {
-  base.entries.any(before => before.is_same_version(entry) and not ours.entries.has(before))
+  base.entries.any(
+    before => before.id == entry.id
+      and before.work() == entry.work()
+      and not ours.entries.has(before)
+  )
 }

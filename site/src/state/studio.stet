@@ -107,7 +107,8 @@ fn poured(cell: Cell, is_filling: Bool) -> Picture {
 
 pub fn extend_stroke(cell: Cell) {
   if edit @stroke is some(stroke) {
-    // The bucket only fills where it's pressed, but the pen may take over from wherever it's got to.
+    // The bucket only fills where it's pressed, but the pen may take over from wherever it's got
+    // to.
     if @tool == :bucket { stroke.skip_to(cell) } else { stroke.extend_to(cell) }
   }
 }
@@ -210,8 +211,8 @@ fn write<R: Owned>(make_change: pure fn(edit Shelf) -> R) -> R {
 }
 
 // Once a save has failed, the slot neither takes in another tab's changes nor saves over them.
-// This waits for a change here, or else the other tab could go on to open a different picture in
-// both.
+// The merge waits for this tab's next change. If it came as soon as there was room, the other tab
+// could go on to open a different picture in both, and her next stroke would land on that.
 fn merge_with_newest(base: Shelf, edit ours: Timeline) {
   newest = read_newest() else base
   stays_open = ours.id == @open_entry.id and not base.entries.has(@open_entry)
