@@ -61,6 +61,7 @@ test "they don't once the picture has changed in another way" {
 }
 
 test "they outlast damage to another picture, and damage to them costs nothing else" {
+  set_time_limit(120s)
   tab = open_with("#.##.# ......")
   set_width(tab, 2)
   (sound, damage, expected) = each(

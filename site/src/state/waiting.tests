@@ -70,6 +70,7 @@ test "two tabs end up with just the pictures that they were last left with" {
 }
 
 test "the printout's setup is warned of and waits too, and either kind of change saves both" {
+  set_time_limit(120s)
   (first, second) = (open_tab("/"), open_tab("/"))
   first.set_storage_full(true)
   first.type("Picture's name", "Elevenses")

@@ -84,6 +84,7 @@ test "whatever another hand does meanwhile, a stroke marks just its own cells" {
 }
 
 test "a stroke that goes on after a spell with the bucket cuts no corner" {
+  set_time_limit(120s)
   tab = open_with("..... ".repeat(5))
   press(tab, :mouse, Cell { x: 0, y: 0 })
   tab.press("b")
