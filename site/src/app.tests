@@ -105,3 +105,20 @@ test "no stroke moves the grid or changes the page's height, in a window of any 
 
   for outcome in outcomes { expect headings.has(outcome) }
 }
+
+// This is the example in README.md.
+test "two suggestions take the teacup to a printed puzzle" {
+  tab = open_tab("/")
+  expect tab.value("Picture's name") == "Time for tea" and verdict(tab) == "16 cells undecided"
+  wait(1s)
+  tab.click("1 Fill row 2, column 5 Leaves 8")
+  expect verdict(tab) == "8 cells undecided"
+  wait(1s)
+  tab.click("1 Fill row 2, column 9 Settles all")
+  expect verdict(tab) == "Ready to print" and tab.is_visible("3 rounds of reasoning")
+  expect tab.texts(css(".verdict .difficulty")) == ["★★☆☆ Moderate"]
+  tab.click("Print")
+  expect tab.texts(css(".preview h2")) == ["Picture Logic", "Answer: Time for tea"]
+  expect not tab.has_text(css(".preview"), "Draft")
+  tab.click("Print puzzle and answer")
+}

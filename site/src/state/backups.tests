@@ -105,3 +105,19 @@ test "a backup has the givens, and a picture is skipped only if they match too" 
     expect open_backup(tab, text) == "0 added, 1 skipped as already here, 0 couldn't be read."
   }
 }
+
+test "a picture comes back from a backup without its steps or its cropped part" {
+  set_time_limit(120s)
+  tab = open_tab("/")
+  pick(tab, "Start from Spare key")
+  tab.type(role(:field, "Width"), "5")
+  for label in ["Pictures", "Save a backup"] { tab.click(label) }
+  expect becomes_true(20s, () => tab.downloads().size == 1)
+  delete(tab, "Spare key")
+  expect open_backup(tab, tab.downloads()[0].body)
+    == "1 added, 1 skipped as already here, 0 couldn't be read."
+  tab.click("Open Spare key")
+  expect tab.is_disabled("Undo")
+  tab.type(role(:field, "Width"), "15")
+  expect cells_in(tab, ".surface .ink") == "5,2 6,2 7,2 8,2 9,2"
+}

@@ -198,3 +198,14 @@ test "in two tabs, Undo retraces the states of whichever picture is open" {
     for either in [first, second] { expect either.is_enabled("Undo") == (states[open].size > 1) }
   }
 }
+
+test "painting in another tab cuts Undo to its last 20 steps" {
+  set_time_limit(120s)
+  (first, second) = (open_tab("/"), open_tab("/"))
+  first.click("New")
+  for at in 0..30 { drag(first, [(at % 15, at / 15)]) }
+  drag(second, [(14, 14)])
+  wait(1s)
+  for _ in 0..20 { first.click("Undo") }
+  expect ink(first) == List.filled_by(11, x => "{x},0").join(" ") and first.is_disabled("Undo")
+}

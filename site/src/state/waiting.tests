@@ -116,3 +116,31 @@ test "if another tab has changed or deleted a picture that's waiting, it's saved
   for _ in 0..23 { first.press("ctrl+z") }
   expect cells_in(first, ".surface .ink") == "0,0" and first.is_disabled("Undo")
 }
+
+test "a deletion that's waiting is dropped if another tab has changed that picture" {
+  set_time_limit(120s)
+  var shelf = Shelf("Bee", design_of("##. ..."))
+  shelf.add("Ant", design_of("#.. ..."))
+  first = open_tab("/")
+  first.store(:unsent, "shelf", json.encode(shelf))
+  second = open_tab("/")
+  first.set_storage_full(true)
+  for label in ["New", "Pictures", "Delete Bee", "Delete", "Close"] { first.click(label) }
+  expect first.is_visible(full_warning)
+
+  first.set_storage_full(false)
+  pick(second, "Open Bee")
+  wait(1s)
+  drag(second, [(2, 1)])
+  wait(1s)
+  expect own_names(first) == ["Untitled", "Ant"]
+
+  wait(1s)
+  drag(first, [(0, 0)])
+  wait(1s)
+  expect not first.is_visible(full_warning)
+  for tab in [first, second] { expect own_names(tab) == ["Untitled", "Bee", "Ant"] }
+  expect json.decode<Shelf>(saved_text(first)).entries
+      .map(entry => entry.design.picture.count(true))
+    == [1, 3, 1]
+}

@@ -169,3 +169,17 @@ test "in Plain view, the verdict points to shaded cells only where there still a
     expect tab.is_visible(css(".swatch")) == is_shaded
   }
 }
+
+test "a stroke keeps Mirror as it was when the stroke began" {
+  tab = open_tab("/")
+  tab.click("New")
+  tab.focus("Your picture")
+  tab.key_down("space")
+  for key in ["right", "m", "right"] { tab.press(key) }
+  tab.key_up("space")
+  expect cells_in(tab, ".surface .ink") == "0,0 1,0 2,0"
+  for key in ["down", "space"] { tab.press(key) }
+  expect cells_in(tab, ".surface .ink") == "0,0 1,0 2,0 2,1 12,1"
+  for _ in 0..2 { tab.click("Undo") }
+  expect cells_in(tab, ".surface .ink") == "" and tab.is_disabled("Undo")
+}

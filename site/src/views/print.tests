@@ -90,3 +90,16 @@ test "the puzzle's sheet shows the givens and explains them, and the answer has 
   for label in ["Paint", "Remove givens", "Print"] { tab.click(label) }
   expect not tab.has_text(css(".preview .rules"), "dot") and tab.count(css(".preview .dots")) == 0
 }
+
+test "a blank picture has nothing to solve, is a draft, and has just its trimmed name on the answer" {
+  tab = open_tab("/")
+  for label in ["New", "Try it"] { tab.click(label) }
+  expect tab.texts(css(".attempt-progress h2")) == ["Nothing to solve yet"]
+  tab.click("Print")
+  expect tab.texts(css(".preview .byline strong")) == List.filled(2, "Draft: nothing painted")
+  expect tab.texts(css(".preview h2")) == ["Picture Logic", "Answer"]
+  tab.click("Paint")
+  tab.type("Picture's name", "  Snow  ")
+  tab.click("Print")
+  expect tab.texts(css(".preview h2")) == ["Picture Logic", "Answer: Snow"]
+}

@@ -1,4 +1,4 @@
-import test_tabs { BrowserTab, css, open_blank_tab, wait }
+import test_tabs { BrowserTab, css, open_blank_tab, open_tab, wait }
 
 import ../helpers {
   cells_in, drag, given_teacup, givens_on, open_design, open_with, pick, point_at, row_clues,
@@ -142,4 +142,21 @@ test "at the foot of the page, the grid stays put under the stroke that solves t
   if is_touch { tab.finger_up() } else { tab.pointer_up() }
   expect progress(tab) == "Solved!" and cells_in(tab, ".surface .ink").words().list().size == 31
   expect tab.bounding_box(css(".surface")) == before
+}
+
+test "a try outlasts opening a picture with the same cells and givens, but not any other" {
+  set_time_limit(120s)
+  tab = open_tab("/")
+  pick(tab, "Start from With love")
+  tab.click("Try it")
+  wait(1s)
+  drag(tab, [(0, 2), (9, 2)])
+  pick(tab, "Start from With love")
+  tab.click("Try it")
+  expect own_marks(tab) == (List.filled_by(10, x => "{x},2").join(" "), "")
+  pick(tab, "Open Time for tea")
+  pick(tab, css(".own li:nth-child(2) .tile"))
+  expect tab.value("Picture's name") == "With love"
+  tab.click("Try it")
+  expect own_marks(tab) == ("", "")
 }
