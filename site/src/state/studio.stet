@@ -1,46 +1,30 @@
-// The saved pictures, the one that's being worked on, and its history.
-import json
-import storage
-
+// The picture that's being worked on, the tools that change it, and its history.
 import ../rules/design { Design }
 import ../rules/edits { flooded }
 import ../rules/grid { Cell, Side }
 import ../rules/picture { Picture }
 import ../rules/puzzle { Puzzle }
-import ../rules/rescue { rescued, without_steps }
-import ../rules/samples
 import ../rules/shelf { Shelf, Work }
 import ../rules/stroke { Stroke }
 import ../rules/timeline { Timeline }
 import ./print_setup
+import ./shelf_slot { shelf_slot }
 import ./unsaved
 
 pub type Tool = pen | bucket | give
 
-const shelf_key = "shelf"
-
-// The slot falls back on this if there's no saved text, or if any of it is damaged. It keeps a copy
-// of damaged text before it saves over it.
-var fallback = read_fallback()
-
-live saved = storage.slot(
-  shelf_key,
-  @fallback,
-  area: :unsent,
-  shows_notice: false,
-  on.outside_change: catch_up(),
+live saved = shelf_slot(
+  on.new_id: if @history.id == value.from { @history.move_to(value.to) },
+  on.change: follow_open_entry(),
 )
 
-pub live is_waiting = @saved.has_failed
+pub live is_waiting = @saved.is_waiting
 pub live loss = @saved.value.loss
 pub live entries = @saved.value.entries
 pub live open_entry = @entries[0]
 
 // The picture and its givens, without the stroke that's under way.
 live kept = @open_entry.design
-
-// While changes wait for room, this is what was saved when this tab last looked.
-var base: Shelf? = none
 
 var history = Timeline.of(@open_entry)
 
@@ -59,22 +43,6 @@ pub live can_redo = not @history.future.is_empty()
 
 // Undo never has another picture's steps, or those of a state that has been replaced.
 tested claim @history.id == @open_entry.id and @history.now == @kept
-
-fn fresh_shelf() -> Shelf { Shelf("Time for tea", Design(samples.teacup)) }
-
-fn read_fallback() -> Shelf {
-  rescued(Storage.get(:unsent, shelf_key) else return fresh_shelf(), fresh_shelf())
-}
-
-// It's none if the saved text is damaged.
-fn read_newest() -> Shelf? {
-  json.try_decode<Shelf>(Storage.get(:unsent, shelf_key) else return fresh_shelf())
-}
-
-fn catch_up() {
-  if @saved.found is none { @fallback = read_fallback() }
-  follow_open_entry()
-}
 
 pub fn read_again() { @saved.read_again() }
 
@@ -185,61 +153,13 @@ pub fn restore(works: [Work]) -> Int {
   save(it => it.restore(works))
 }
 
-pub fn save_waiting() {
-  if @is_waiting {
-    write(_ => {})
-  }
-}
+pub fn save_waiting() { @saved.retry() }
 
 fn save<R: Owned>(make_change: pure fn(edit Shelf) -> R) -> R {
-  outcome = write(make_change)
+  outcome = @saved.change(make_change)
   if @is_waiting { unsaved.warn_again() }
   print_setup.save_waiting()
   outcome
-}
-
-fn write<R: Owned>(make_change: pure fn(edit Shelf) -> R) -> R {
-  // Catching up with another tab partway through mustn't cost the steps that lead to this change.
-  var ours = @history
-  (before, outcome) = @saved.change(it => (copy it, make_change(edit it)))
-  if @saved.has_failed and @base is some(base) { merge_with_newest(base, edit ours) }
-  if @saved.has_failed { make_room() }
-  @base = if @saved.has_failed { @base else before } else { none }
-  @history = ours
-  follow_open_entry()
-  outcome
-}
-
-// Once a save has failed, the slot neither takes in another tab's changes nor saves over them.
-// The merge waits for this tab's next change. If it came as soon as there was room, the other tab
-// could go on to open a different picture in both, and her next stroke would land on that.
-fn merge_with_newest(base: Shelf, edit ours: Timeline) {
-  newest = read_newest() else base
-  stays_open = ours.id == @open_entry.id and not base.entries.has(@open_entry)
-  @saved.set(Shelf.merged(base, @saved.value, newest))
-  @base = newest
-  if stays_open { ours.move_to(@open_entry.id) }
-}
-
-// Saved steps give way to pictures. Each try writes the whole shelf, so it drops twice as many.
-fn make_room() {
-  whole = @saved.value
-
-  // The slot won't save over damaged text until it has room for a copy, which needs no steps.
-  if @saved.is_unreadable
-      and Storage.get(:unsent, shelf_key) is some(text)
-      and json.try_decode<Shelf>(text) is none {
-    if Storage.set(:unsent, shelf_key, without_steps(text)) { @saved.set(whole) }
-  }
-
-  var count = 1
-  while @saved.has_failed and @saved.value.has_steps() {
-    @saved.change(it => it.drop_steps(count))
-    count *= 2
-  }
-
-  // If that didn't help, the steps wait with the change for a save that works.
-  if @saved.has_failed { @saved.change(it => it = whole) }
 }
 
 // Otherwise Undo, a resize or the end of a stroke would save an old picture over a different one.
