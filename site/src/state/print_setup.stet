@@ -3,9 +3,6 @@
 import json { Json }
 import storage
 
-import ./studio
-import ./unsaved
-
 pub table AnswerPlace | label: Str {
   own_page            | "On a page of its own"
   upside_down         | "Upside down, under the puzzle"
@@ -30,18 +27,8 @@ pub live is_waiting = @saved.has_failed
 // While choices wait for room, this is what was saved when this tab last looked.
 var base = Setup {}
 
-pub fn choose(setup: Setup) {
-  write(setup)
-  if @is_waiting { unsaved.warn_again() }
-  studio.save_waiting()
-}
-
-pub fn save_waiting() {
-  if @is_waiting { write(@current) }
-}
-
 // Saves just the choices that were made in this tab, over whatever another has saved meanwhile.
-fn write(ours: Setup) {
+pub fn change(ours: Setup) {
   before = if @is_waiting { @base } else { @current }
   newest = json.try_decode<Setup>(Storage.get(:local, setup_key) else "") else before
   @saved.set(Setup {
@@ -52,6 +39,10 @@ fn write(ours: Setup) {
   })
 
   @base = newest
+}
+
+pub fn retry() {
+  if @is_waiting { change(@current) }
 }
 
 fn latest<T: Equal + Copy>(before: T, ours: T, theirs: T) -> T {

@@ -7,20 +7,20 @@ import ../rules/puzzle { Puzzle }
 import ../rules/shelf { Shelf, Work }
 import ../rules/stroke { Stroke }
 import ../rules/timeline { Timeline }
-import ./print_setup
+import ./saving
 import ./shelf_slot { shelf_slot }
-import ./unsaved
 
 pub type Tool = pen | bucket | give
 
-live saved = shelf_slot(
+live stored = shelf_slot(
   on.new_id: if @history.id == value.from { @history.move_to(value.to) },
   on.change: follow_open_entry(),
 )
 
-pub live is_waiting = @saved.is_waiting
-pub live loss = @saved.value.loss
-pub live entries = @saved.value.entries
+pub live saver = saving.saver(@stored)
+
+pub live loss = @stored.value.loss
+pub live entries = @stored.value.entries
 pub live open_entry = @entries[0]
 
 // The picture and its givens, without the stroke that's under way.
@@ -44,9 +44,9 @@ pub live can_redo = not @history.future.is_empty()
 // Undo never has another picture's steps, or those of a state that has been replaced.
 tested claim @history.id == @open_entry.id and @history.now == @kept
 
-pub fn read_again() { @saved.read_again() }
+pub fn read_again() { @stored.read_again() }
 
-pub fn dismiss_loss() { save(it => it.loss = none) }
+pub fn dismiss_loss() { @saver.change_shelf(it => it.loss = none) }
 
 pub fn choose_tool(chosen: Tool) {
   // A stroke either paints or gives, so it can't go on from one to the other.
@@ -82,7 +82,7 @@ pub fn extend_stroke(cell: Cell) {
 }
 
 pub fn end_stroke() {
-  if @stroke.take() is some(ended) { keep(stroked(ended)) }
+  if @stroke.take() is some(ended) { record_step(stroked(ended)) }
 }
 
 fn stroked(stroke: Stroke<Bool>) -> Design {
@@ -98,7 +98,7 @@ pub fn abandon_stroke() { @stroke = none }
 // Makes a change that Undo takes back as one step.
 pub fn change(changed: fn(Design) -> Design) {
   end_stroke()
-  keep(changed(@kept))
+  record_step(changed(@kept))
 }
 
 pub fn remove_givens() { change(design => Design(design.picture)) }
@@ -107,59 +107,50 @@ pub fn resize(width: Side, height: Side) {
   end_stroke()
   if width == @kept.picture.width and height == @kept.picture.height { return }
   @history.resize(width, height)
-  save_history()
+  save_open_picture()
 }
 
-fn keep(design: Design) {
+fn record_step(design: Design) {
   if design == @kept { return }
   @history.record(design)
-  save_history()
+  save_open_picture()
 }
 
 pub fn step_back() {
   end_stroke()
   if not @can_undo { return }
   @history.undo()
-  save_history()
+  save_open_picture()
 }
 
 pub fn step_forward() {
   end_stroke()
   if not @can_redo { return }
   @history.redo()
-  save_history()
+  save_open_picture()
 }
 
-fn save_history() {
+fn save_open_picture() {
   entry = @history.to_entry(@open_entry.name)
-  save(it => it.update(entry))
+  @saver.change_shelf(it => it.update(entry))
 }
 
 pub fn rename(name: Str) {
   id = @open_entry.id
-  save(it => it.rename(id, name))
+  @saver.change_shelf(it => it.rename(id, name))
 }
 
-pub fn start(name: Str, design: Design) { save(it => it.add(name, design)) }
+pub fn start(name: Str, design: Design) { @saver.change_shelf(it => it.add(name, design)) }
 
-pub fn open(id: Int) { save(it => it.open(id)) }
+pub fn open(id: Int) { @saver.change_shelf(it => it.open(id)) }
 
-pub fn delete(id: Int) { save(it => it.remove(id)) }
+pub fn delete(id: Int) { @saver.change_shelf(it => it.remove(id)) }
 
 // Returns how many of them were new.
 pub fn restore(works: [Work]) -> Int {
   // Otherwise a picture that another tab has deleted could be skipped as already here.
-  save_waiting()
-  save(it => it.restore(works))
-}
-
-pub fn save_waiting() { @saved.retry() }
-
-fn save<R: Owned>(make_change: pure fn(edit Shelf) -> R) -> R {
-  outcome = @saved.change(make_change)
-  if @is_waiting { unsaved.warn_again() }
-  print_setup.save_waiting()
-  outcome
+  @stored.retry()
+  @saver.change_shelf(it => it.restore(works))
 }
 
 // Otherwise Undo, a resize or the end of a stroke would save an old picture over a different one.

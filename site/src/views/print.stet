@@ -2,7 +2,7 @@
 import icons { Icon }
 
 import ../state/download { save_picture }
-import ../state/print_setup { AnswerPlace, Setup, choose }
+import ../state/print_setup { AnswerPlace, Setup }
 import ../state/studio
 import ./sheets { Sheets }
 import ./verdict { VerdictCard }
@@ -32,7 +32,7 @@ view SetupCard() {
       <input
         maxlength="60"
         value={@setup.headline}
-        on.input={choose(Setup { ..@setup, headline: value })}
+        on.input={studio.saver.change_setup(Setup { ..@setup, headline: value })}
       />
     </label>
     <label>
@@ -41,14 +41,14 @@ view SetupCard() {
         maxlength="60"
         placeholder="Your name"
         value={@setup.setter}
-        on.input={choose(Setup { ..@setup, setter: value })}
+        on.input={studio.saver.change_setup(Setup { ..@setup, setter: value })}
       />
     </label>
     <label>
       "Put the answer"
       <select
         value={@setup.answer_place}
-        on.change={choose(Setup { ..@setup, answer_place: value })}
+        on.change={studio.saver.change_setup(Setup { ..@setup, answer_place: value })}
       >
         for place in AnswerPlace.all { <option value={place.name}>{place.label}</option> }
       </select>
@@ -57,7 +57,7 @@ view SetupCard() {
       <input
         type="checkbox"
         checked={@setup.explains_rules}
-        on.change={choose(Setup { ..@setup, explains_rules: checked })}
+        on.change={studio.saver.change_setup(Setup { ..@setup, explains_rules: checked })}
       />
       "Explain how to solve it"
     </label>

@@ -4,8 +4,10 @@ import page
 import ../rules/shelf { Loss }
 import ../state/backups
 import ../state/studio
-import ../state/unsaved
 
+// These aren't toasts. One about damage could cover the grid for as long as it stayed. The one
+// about unsaved changes has to be taken back when a save works, and only a toast with a second
+// button allows that.
 pub view Warnings() {
   if studio.loss is some(loss) {
     <Warning text={describe(loss)} on.dismiss={studio.dismiss_loss()}/>
@@ -17,7 +19,7 @@ pub view Warnings() {
       on.dismiss={backups.dismiss_warning()}
     />
   }
-  if unsaved.is_warning { <UnsavedWarning/> }
+  if studio.saver.is_warning { <UnsavedWarning/> }
 }
 
 // It floats, so that it shows over a dialog and wherever the page is scrolled, and moves no grid.
@@ -26,7 +28,7 @@ view UnsavedWarning() {
     <div class="floating" popover="manual" on.mount={Window.show_above_modals(element)}>
       <Warning
         text="Your changes couldn't be saved on this device."
-        on.dismiss={unsaved.dismiss()}
+        on.dismiss={studio.saver.dismiss_warning()}
       />
     </div>
   </div>
