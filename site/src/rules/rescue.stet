@@ -23,7 +23,7 @@ pub fn rescued(text: Str, take fresh: Shelf) -> Shelf {
 }
 
 // The text may not be JSON, so this goes by how a list of steps is written. It leaves any list that
-// has run into something else.
+// has run into something else, and it leaves the cropped parts.
 pub fn without_steps(text: Str) -> Text {
   opening = `"steps":[`
   pieces = text.split_text(opening).list()

@@ -1,9 +1,9 @@
 import ./helpers { design_of }
 import ./model { speckled }
 import ./picture { to_text }
-import ./shelf { fresh_picture }
+import ./shelf { blank_design }
 
-fn rescue(text: Str) -> Shelf { rescued(text, Shelf("Fresh", fresh_picture)) }
+fn rescue(text: Str) -> Shelf { rescued(text, Shelf("Fresh", blank_design)) }
 
 table Id   | text: Str {
   zero     | "0"
@@ -51,7 +51,7 @@ test "every sound picture is kept in order, whatever its id, and the rest are co
   kept = shelf.entries.map(entry => (entry.name, entry.design))
   count = items.count(item => item is :damaged(_))
   if sound.is_empty() {
-    expect kept == [("Fresh", fresh_picture)] and shelf.loss == Loss { count, is_total: true }
+    expect kept == [("Fresh", blank_design)] and shelf.loss == Loss { count, is_total: true }
   } else {
     expect kept == sound
     expect shelf.loss == if count == 0 { none } else { some(Loss { count, is_total: false }) }

@@ -7,7 +7,7 @@ import ./snapshot { Snapshot }
 
 part proofs/shelf
 
-pub const fresh_picture = Design(blank(15, 15))
+pub const blank_design = Design(blank(15, 15))
 
 // `steps` has the picture's earlier states, oldest first. They're kept in its entry, so that they
 // go wherever it goes, whatever becomes of its id. So is `uncropped`, which is the picture from
@@ -226,13 +226,14 @@ pub fn Shelf.rename(edit self, id: Int, name: Str) {
   @entries[at].name = name
 }
 
-pub fn Shelf.has_steps(self) -> Bool {
+// A picture's history is its steps and its cropped part.
+pub fn Shelf.has_history(self) -> Bool {
   @entries.any(entry => not entry.steps.is_empty() or entry.uncropped is not none)
 }
 
-// The oldest steps of the picture that was open longest ago are the first to go. What was cropped
-// from a picture counts as its last step.
-pub fn Shelf.drop_steps(edit self, count: Size) {
+// The oldest steps of the picture that was open longest ago are the first to go. Its cropped part
+// goes after its last step, and counts as one more.
+pub fn Shelf.drop_history(edit self, count: Size) {
   // Making room costs no picture, and leaves each one its own latest steps.
   claim @entries.size == old @entries.size
   claim every at, entry in old @entries {
@@ -264,7 +265,7 @@ pub fn Shelf.remove(edit self, id: Int) {
   claim every entry in @entries { entry.id != id }
   spec rest = others(old @entries, id)
   claim if rest.is_empty() {
-    @entries == [Entry { id: old @next_id, name: "", design: fresh_picture }]
+    @entries == [Entry { id: old @next_id, name: "", design: blank_design }]
   } else {
     @entries == rest
   }
@@ -272,7 +273,7 @@ pub fn Shelf.remove(edit self, id: Int) {
   // Its id is never used again, since another tab may still be about to save under it.
   claim @next_id >= old @next_id
 
-  if @entries.size == 1 and @entries[0].id == id { @add("", fresh_picture) }
+  if @entries.size == 1 and @entries[0].id == id { @add("", blank_design) }
   at = @entries.find_where(entry => entry.id == id) else return
   _ = @entries.remove(at)
 }
@@ -312,7 +313,7 @@ pub fn Shelf.merged(base: Shelf, ours: Shelf, theirs: Shelf) -> Shelf {
   claim every entry in result.entries {
     (theirs.entries.has(entry) and not is_outdated(entry, base, ours))
       or has_with_any_id(ours.entries.filter(own => not base.entries.has(own)), entry)
-      or entry == Entry { id: max(ours.next_id, theirs.next_id), name: "", design: fresh_picture }
+      or entry == Entry { id: max(ours.next_id, theirs.next_id), name: "", design: blank_design }
   }
 
   if theirs == base { return ours }
@@ -321,7 +322,7 @@ pub fn Shelf.merged(base: Shelf, ours: Shelf, theirs: Shelf) -> Shelf {
   next_id = max(ours.next_id, theirs.next_id)
   found = standing + waiting
   var shelf = Shelf.mended(
-    if found.is_empty() { [Entry { id: next_id, name: "", design: fresh_picture }] } else { found },
+    if found.is_empty() { [Entry { id: next_id, name: "", design: blank_design }] } else { found },
     next_id,
   )
   prove every at, entry in waiting { found[standing.size + at] == entry }

@@ -1,9 +1,9 @@
 fn titles(shelf: Shelf) -> Text { shelf.entries.map(entry => Text(entry.title())).join(" ") }
 
 test "the picture that was opened last comes first, and the shelf is never empty" {
-  var shelf = Shelf("Ant", fresh_picture)
-  shelf.add("Bee", fresh_picture)
-  shelf.add("Cow", fresh_picture)
+  var shelf = Shelf("Ant", blank_design)
+  shelf.add("Bee", blank_design)
+  shelf.add("Cow", blank_design)
   shelf.open(0)
   expect titles(shelf) == "Ant Cow Bee"
   shelf.remove(2)
@@ -15,11 +15,11 @@ test "the picture that was opened last comes first, and the shelf is never empty
 }
 
 fn steps_after_dropping(count: Size) -> Text {
-  var shelf = Shelf("Ant", fresh_picture)
+  var shelf = Shelf("Ant", blank_design)
   shelf.update(Entry { ..shelf.entries[0], steps: ["a", "b"] })
-  shelf.add("Bee", fresh_picture)
+  shelf.add("Bee", blank_design)
   shelf.update(Entry { ..shelf.entries[0], steps: ["x", "y"] })
-  shelf.drop_steps(count)
+  shelf.drop_history(count)
   shelf.entries.map(entry => entry.steps.join("")).join("|")
 }
 
@@ -31,12 +31,12 @@ test steps_after_dropping {
 }
 
 test "what was cropped from a picture goes after its steps" {
-  var shelf = Shelf("Ant", fresh_picture)
+  var shelf = Shelf("Ant", blank_design)
   shelf.update(Entry { ..shelf.entries[0], steps: ["a"], uncropped: "whole" })
-  shelf.drop_steps(1)
-  expect shelf.entries[0].uncropped == "whole" and shelf.has_steps()
-  shelf.drop_steps(1)
-  expect shelf.entries[0].uncropped is none and not shelf.has_steps()
+  shelf.drop_history(1)
+  expect shelf.entries[0].uncropped == "whole" and shelf.has_history()
+  shelf.drop_history(1)
+  expect shelf.entries[0].uncropped is none and not shelf.has_history()
 }
 
 fn is_readable(ids: [Int], next_id: Int) -> Bool {
@@ -59,8 +59,8 @@ fn after(base: Shelf, changes: Str) -> Shelf {
   for change in changes.words() {
     (id, name) = change.cut('=')
     match change[0] {
-      '+' => shelf.add(change[1..], fresh_picture)
-      '<' => _ = shelf.restore([Work { name: change[1..], design: fresh_picture }])
+      '+' => shelf.add(change[1..], blank_design)
+      '<' => _ = shelf.restore([Work { name: change[1..], design: blank_design }])
       '-' => shelf.remove(number(change[1..]))
       _ if name is some(new_name) => shelf.rename(number(id), new_name)
       else => shelf.open(number(id))
@@ -73,7 +73,7 @@ fn after(base: Shelf, changes: Str) -> Shelf {
 fn number(text: Str) -> Int { text.to_int() else panic("that isn't an id") }
 
 fn merged_titles(ours: Str, theirs: Str) -> Text {
-  base = after(Shelf("Ant", fresh_picture), "+Bee")
+  base = after(Shelf("Ant", blank_design), "+Bee")
   titles(Shelf.merged(base, after(base, ours), after(base, theirs)))
 }
 

@@ -76,7 +76,7 @@ pub helper shelf_slot(on.new_id: NewId, on.change) {
     not @slot.has_failed
   }
 
-  // Saved steps give way to pictures. Returns whether that made enough room.
+  // Saved history gives way to pictures. Returns whether that made enough room.
   fn try_making_room() -> Bool {
     whole = @slot.value
 
@@ -85,12 +85,12 @@ pub helper shelf_slot(on.new_id: NewId, on.change) {
 
     // Each try writes the whole shelf, so it drops twice as many as the last.
     var count = 1
-    while @slot.has_failed and @slot.value.has_steps() {
-      @slot.change(it => it.drop_steps(count))
+    while @slot.has_failed and @slot.value.has_history() {
+      @slot.change(it => it.drop_history(count))
       count *= 2
     }
 
-    // If that didn't help, the steps wait with the change for a save that works.
+    // If that didn't help, the history waits with the change for a save that works.
     if @slot.has_failed { @slot.change(it => it = whole) }
     not @slot.has_failed
   }

@@ -5,7 +5,7 @@ import test_tabs { BrowserTab, css, open_tab, wait }
 
 import ../helpers { cells_in, drag, full_warning, open_with, own_names, pick, saved_text }
 import ../rules/helpers as rule_helpers { design_of }
-import ../rules/shelf { Shelf, fresh_picture }
+import ../rules/shelf { Shelf, blank_design }
 
 with test_tabs
 
@@ -108,7 +108,7 @@ test "if another tab has changed or deleted a picture that's waiting, it's saved
 
   wait(1s)
   drag(first, [(2, 1)])
-  theirs = if is_deleted { fresh_picture } else { design_of("... #..") }
+  theirs = if is_deleted { blank_design } else { design_of("... #..") }
   expect json.decode<Shelf>(saved_text(first)).entries.map(entry => entry.design)
     == [design_of(".#. ..#"), theirs]
 

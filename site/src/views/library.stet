@@ -6,7 +6,7 @@ import widgets/dialog { Dialog }
 import ../rules/design { Design }
 import ../rules/puzzle { Puzzle }
 import ../rules/samples
-import ../rules/shelf { Entry, fresh_picture }
+import ../rules/shelf { Entry, blank_design }
 import ../state/backups { Tally }
 import ../state/studio
 import ./board { Thumbnail }
@@ -19,7 +19,7 @@ pub view LibraryButtons(on.choose) {
     <button on.click={@is_open = true}><Icon name={icons.layout_grid}/>"Pictures"</button>
     <button
       on.click={
-        studio.start("", fresh_picture)
+        studio.start("", blank_design)
         on.choose()
       }
     >
