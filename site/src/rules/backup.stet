@@ -2,7 +2,8 @@
 import json { Json }
 
 import ./rescue { design_in, lenient, name_in }
-import ./shelf { Entry, Work }
+import ./shelf { Entry }
+import ./work { Work }
 
 // This tells a backup from any other JSON.
 const backup_kind = "Picture Logic backup"

@@ -4,8 +4,9 @@ import json { Json }
 import ./design { Design }
 import ./picture { blank, to_text }
 import ./snapshot { Snapshot }
+import ./work { Work }
 
-part proofs/shelf
+part shelf/mending, shelf/merging, proofs/shelf
 
 pub const blank_design = Design(blank(15, 15))
 
@@ -23,6 +24,8 @@ pub data Entry {
 pub fn Entry.title(self) -> Str {
   if @name.is_blank() { "Untitled" } else { @name.trim() }
 }
+
+pub fn Entry.work(self) -> Work { Work { name: @name, design: @design } }
 
 pub data SavedEntry {
   id: Int,
@@ -58,25 +61,6 @@ pub Entry is StandIn {
   }
 }
 
-// What a backup keeps of an entry.
-pub data Work { name: Text, design: Design }
-
-pub fn Entry.work(self) -> Work { Work { name: @name, design: @design } }
-
-pub data SavedWork { name: Text, rows: List<Text>, givens: List<Text>? }
-
-pub Work is StandIn {
-  is_lossless = true
-
-  fn stand_in(self) -> SavedWork {
-    SavedWork { name: @name, rows: to_text(@design.picture), givens: @design.givens_text() }
-  }
-
-  fn from_stand_in(take saved: SavedWork) -> Work? {
-    Work { name: saved.name, design: try Design.parse(saved.rows, saved.givens) }
-  }
-}
-
 // How many pictures in some damaged text couldn't be read. It's total if none could.
 pub data Loss { count: Int, is_total: Bool }
 
@@ -99,49 +83,6 @@ pub proof fn reads_back(shelf: Shelf) { claim json.try_decode<Shelf>(json.encode
 
 pub fn Shelf.new(name: Str, design: Design) -> Shelf {
   Shelf { entries: [Entry { id: 0, name, design }], next_id: 1 }
-}
-
-// Shelves entries whose ids can't be trusted. Each keeps its id unless an earlier one has it, since
-// another tab may be about to save under it.
-pub fn Shelf.mended(found: [Entry], next_id: Int) -> Shelf {
-  require found.size > 0
-
-  // A repeated id or a wrong next id loses no picture, and nothing but an id changes.
-  claim result.entries.size == found.size
-  claim every at, entry in found {
-    result.entries[at] == Entry { ..entry, id: result.entries[at].id }
-  }
-
-  claim every at, entry in found {
-    result.entries[at].id == entry.id or any earlier in 0..at { found[earlier].id == entry.id }
-  }
-
-  var free_id =
-    max(next_id, 1 + (found.map(entry => entry.id).max() else panic("there's an entry")))
-  var entries = List<Entry>()
-  for done, entry in found {
-    invariant entries.size == done and every other in found { other.id < free_id }
-    invariant every at, kept in entries {
-      kept == Entry { ..found[at], id: kept.id }
-        and kept.id < free_id
-        and every earlier in 0..at { entries[earlier].id != kept.id }
-    }
-
-    invariant every at, kept in entries {
-      kept.id == found[at].id
-        or (every other in found { other.id < kept.id }
-          and any earlier in 0..at { found[earlier].id == found[at].id })
-    }
-
-    if entries.any(earlier => earlier.id == entry.id) {
-      entries.push(Entry { ..entry, id: free_id })
-      free_id += 1
-    } else {
-      entries.push(entry)
-    }
-  }
-
-  Shelf { entries, next_id: free_id }
 }
 
 pub fn Shelf.add(edit self, name: Str, design: Design) {
@@ -276,94 +217,4 @@ pub fn Shelf.remove(edit self, id: Int) {
   if @entries.size == 1 and @entries[0].id == id { @add("", blank_design) }
   at = @entries.find_where(entry => entry.id == id) else return
   _ = @entries.remove(at)
-}
-
-spec fn has_with_any_id(entries: [Entry], entry: Entry) -> Bool {
-  any other in entries { other == Entry { ..entry, id: other.id } }
-}
-
-// Adds the changes that this tab couldn't save to what other tabs have saved meanwhile. Both began
-// from `base`. Where both changed a picture, both versions are kept.
-pub fn Shelf.merged(base: Shelf, ours: Shelf, theirs: Shelf) -> Shelf {
-  // Every picture that was started or changed here is kept, and the open one stays open.
-  claim every entry in ours.entries {
-    base.entries.has(entry) or has_with_any_id(result.entries, entry)
-  }
-
-  claim base.entries.has(ours.entries[0])
-    or result.entries[0] == Entry { ..ours.entries[0], id: result.entries[0].id }
-
-  // Of the saved pictures, only a version that was changed or deleted here can go.
-  claim every entry in theirs.entries {
-    result.entries.has(entry) or is_outdated(entry, base, ours)
-  }
-
-  // So no work of another tab's is lost, and nor is a picture that this tab left alone.
-  claim every entry in theirs.entries {
-    result.entries.has(entry)
-      or any before in base.entries { before.name == entry.name and before.design == entry.design }
-  }
-
-  claim every entry in theirs.entries {
-    result.entries.has(entry)
-      or every own in ours.entries { own.id != entry.id or not base.entries.has(own) }
-  }
-
-  // No other picture is there, so none that was deleted comes back unless it had changed.
-  claim every entry in result.entries {
-    (theirs.entries.has(entry) and not is_outdated(entry, base, ours))
-      or has_with_any_id(ours.entries.filter(own => not base.entries.has(own)), entry)
-      or entry == Entry { id: max(ours.next_id, theirs.next_id), name: "", design: blank_design }
-  }
-
-  if theirs == base { return ours }
-  standing = theirs.entries.filter(entry => not is_outdated(entry, base, ours))
-  waiting = ours.entries.filter(entry => not base.entries.has(entry))
-  next_id = max(ours.next_id, theirs.next_id)
-  found = standing + waiting
-  var shelf = Shelf.mended(
-    if found.is_empty() { [Entry { id: next_id, name: "", design: blank_design }] } else { found },
-    next_id,
-  )
-  prove every at, entry in waiting { found[standing.size + at] == entry }
-  prove every entry in waiting { has_with_any_id(shelf.entries, entry) }
-  prove every at, entry in shelf.entries {
-    if at < standing.size {
-      entry == standing[at]
-    } else {
-      found.is_empty() or has_with_any_id(waiting, entry)
-    }
-  }
-
-  shelf.loss = if ours.loss == base.loss { theirs.loss } else { ours.loss }
-
-  // Those that have been open here come first, but a backup's pictures stay at the end.
-  ids = shelf.entries[standing.size..].map(entry => entry.id)
-  restored = ours.entries.reversed().find_where(entry => entry.id < base.next_id) else 0
-  open_id = if base.entries.has(ours.entries[0]) { ours.entries[0].id } else { ids[0] }
-  shelf.bring_forward(open_id, ids[..waiting.size - restored])
-  shelf
-}
-
-fn Shelf.bring_forward(edit self, first: Int, next: [Int]) {
-  claim every entry: Entry { @entries.has(entry) == (old @entries).has(entry) }
-  claim every entry in old @entries { entry.id != first or @entries[0] == entry }
-
-  for id in reverse next {
-    invariant every entry: Entry { @entries.has(entry) == (old @entries).has(entry) }
-
-    @open(id)
-  }
-
-  @open(first)
-}
-
-// This tab has changed or deleted that very version. Its steps and its cropped part don't count,
-// since another tab may have dropped them to make room.
-fn is_outdated(entry: Entry, base: Shelf, ours: Shelf) -> Bool {
-  base.entries.any(
-    before => before.id == entry.id
-      and before.work() == entry.work()
-      and not ours.entries.has(before)
-  )
 }

@@ -4,9 +4,10 @@ import ../rules/edits { flooded }
 import ../rules/grid { Cell, Side }
 import ../rules/picture { Picture }
 import ../rules/puzzle { Puzzle }
-import ../rules/shelf { Shelf, Work }
+import ../rules/shelf { Shelf }
 import ../rules/stroke { Stroke }
 import ../rules/timeline { Timeline }
+import ../rules/work { Work }
 import ./saving
 import ./shelf_slot { shelf_slot }
 
