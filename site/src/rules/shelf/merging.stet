@@ -60,14 +60,25 @@ pub fn Shelf.merged(base: Shelf, ours: Shelf, theirs: Shelf) -> Shelf {
 
   shelf.loss = if ours.loss == base.loss { theirs.loss } else { ours.loss }
 
-  // Those that have been open here come first, but a backup's pictures stay at the end.
-  ids = shelf.entries[standing.size..].map(entry => entry.id)
-  restored = ours.entries.reversed().find_where(entry => entry.id < base.next_id) else 0
-  open_id = if base.entries.has(ours.entries[0]) { ours.entries[0].id } else { ids[0] }
-  shelf.bring_forward(open_id, ids[..waiting.size - restored])
+  // The waiting pictures are last for now, and may have new ids. They come to the front, behind the
+  // open one, but a backup's pictures stay at the end.
+  waiting_ids = shelf.entries[standing.size..].map(entry => entry.id)
+  open_id = if base.entries.has(ours.entries[0]) { ours.entries[0].id } else { waiting_ids[0] }
+  shelf.bring_forward(open_id, waiting_ids[..waiting.size - count_new_at_end(base, ours)])
   shelf
 }
 
+// How many pictures come after the last one that's as old as `base`. Ids are given out in order, so
+// the old ones are those below `base.next_id`. A backup adds its pictures at the end, while
+// starting or opening one puts it first. So these are a backup's, or else every old picture has
+// been open since they were.
+fn count_new_at_end(base: Shelf, ours: Shelf) -> Int {
+  // With no old picture left, nothing marks where a backup's begin.
+  last_old = ours.entries.find_last_where(entry => entry.id < base.next_id) else return 0
+  ours.entries[last_old + 1..].size
+}
+
+// Afterward `first` is open, and `next` follow it in order.
 fn Shelf.bring_forward(edit self, first: Int, next: [Int]) {
   claim every entry: Entry { @entries.has(entry) == (old @entries).has(entry) }
   claim every entry in old @entries { entry.id != first or @entries[0] == entry }

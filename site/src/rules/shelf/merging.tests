@@ -24,13 +24,16 @@ fn merged_titles(ours: Str, theirs: Str) -> Text {
 }
 
 test merged_titles {
-  "+Cow 0", ""           => "Ant Cow Bee"
-  "+Cow +Doe", "+Elk -0" => "Doe Cow Elk Bee"
-  "<Cow <Doe", "+Elk"    => "Bee Elk Ant Cow Doe"
-  "1=Cow", "0 0=Elk"     => "Cow Elk"
-  "1=Cow", "1=Elk"       => "Cow Elk Ant"
-  "1=Cow", "-1"          => "Cow Ant"
-  "-0", "0=Elk"          => "Bee Elk"
-  "-0", "+Elk"           => "Bee Elk"
-  "-0", "-1"             => "Untitled"
+  "+Cow 0", ""              => "Ant Cow Bee"
+  "+Cow +Doe", "+Elk -0"    => "Doe Cow Elk Bee"
+  "<Cow <Doe", "+Elk"       => "Bee Elk Ant Cow Doe"
+  "+Cow <Doe", "+Elk"       => "Cow Elk Bee Ant Doe"
+  "+Cow 0 1", "+Elk"        => "Bee Elk Ant Cow"
+  "+Cow <Doe -0 -1", "+Elk" => "Cow Doe Elk"
+  "1=Cow", "0 0=Elk"        => "Cow Elk"
+  "1=Cow", "1=Elk"          => "Cow Elk Ant"
+  "1=Cow", "-1"             => "Cow Ant"
+  "-0", "0=Elk"             => "Bee Elk"
+  "-0", "+Elk"              => "Bee Elk"
+  "-0", "-1"                => "Untitled"
 }
