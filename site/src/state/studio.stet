@@ -1,17 +1,13 @@
 // The picture that's being worked on, the tools that change it, and its history.
 import ../rules/design { Design }
-import ../rules/edits { flooded }
 import ../rules/grid { Cell, Side }
-import ../rules/picture { Picture }
 import ../rules/puzzle { Puzzle }
 import ../rules/shelf { Shelf }
-import ../rules/stroke { Stroke }
 import ../rules/timeline { Timeline }
+import ../rules/tools { Tool, ToolStroke }
 import ../rules/work { Work }
 import ./saving
 import ./shelf_slot { shelf_slot }
-
-pub type Tool = pen | bucket | give
 
 live stored = shelf_slot(
   on.new_id: if @history.id == value.from { @history.move_to(value.to) },
@@ -28,16 +24,14 @@ pub live open_entry = @entries[0]
 live kept = @open_entry.design
 
 var history = Timeline.of(@open_entry)
-
-// It's over the givens' mask if the tool is Give, and otherwise over the picture.
-var stroke: Stroke<Bool>? = none
+var stroke: ToolStroke? = none
 
 pub var tool = Tool.pen
 pub var is_mirrored = false
 pub var is_plain_view = false
 
 // All that the page shows comes from this, so nothing can lag behind the picture.
-pub live current = Puzzle(if @stroke is some(stroke) { stroked(stroke) } else { @kept })
+pub live current = Puzzle(@stroke?.applied_to(@kept) else @kept)
 
 pub live can_undo = not @history.past.is_empty()
 pub live can_redo = not @history.future.is_empty()
@@ -50,8 +44,7 @@ pub fn read_again() { @stored.read_again() }
 pub fn dismiss_loss() { @saver.change_shelf(it => it.loss = none) }
 
 pub fn choose_tool(chosen: Tool) {
-  // A stroke either paints or gives, so it can't go on from one to the other.
-  if (chosen == :give) != (@tool == :give) { end_stroke() }
+  if @stroke is some(stroke) and stroke.layer != chosen.layer { end_stroke() }
   @tool = chosen
 }
 
@@ -59,39 +52,18 @@ pub fn toggle_mirror() { @is_mirrored = not @is_mirrored }
 
 pub fn set_plain_view(is_on: Bool) { @is_plain_view = is_on }
 
-// A stroke that begins on a filled cell erases, and with Give, one that begins on a given takes
-// givens back. Nothing is saved until it ends.
+// Nothing is saved until the stroke ends.
 pub fn begin_stroke(cell: Cell, always_erases: Bool) {
   end_stroke()
-  before = if @tool == :give { @kept.mask() } else { @kept.picture }
-  is_filling = not always_erases and not before.at(cell)
-  grid = if @tool == :bucket { poured(cell, is_filling) } else { before }
-  @stroke = Stroke(grid, cell, is_filling, is_mirrored: @is_mirrored)
-}
-
-fn poured(cell: Cell, is_filling: Bool) -> Picture {
-  one_side = flooded(@kept.picture, cell, is_filling)
-  if @is_mirrored { flooded(one_side, one_side.opposite(cell), is_filling) } else { one_side }
+  @stroke = ToolStroke(@kept, @tool, cell, always_erases, @is_mirrored)
 }
 
 pub fn extend_stroke(cell: Cell) {
-  if edit @stroke is some(stroke) {
-    // The bucket only fills where it's pressed, but the pen may take over from wherever it's got
-    // to.
-    if @tool == :bucket { stroke.skip_to(cell) } else { stroke.extend_to(cell) }
-  }
+  if edit @stroke is some(stroke) { stroke.move_to(cell, @tool) }
 }
 
 pub fn end_stroke() {
-  if @stroke.take() is some(ended) { record_step(stroked(ended)) }
-}
-
-fn stroked(stroke: Stroke<Bool>) -> Design {
-  if @tool == :give {
-    Design.of(@kept.picture, stroke.grid)
-  } else {
-    @kept.with_picture(stroke.grid)
-  }
+  if @stroke.take() is some(ended) { record_step(ended.applied_to(@kept)) }
 }
 
 pub fn abandon_stroke() { @stroke = none }
