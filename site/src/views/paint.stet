@@ -19,8 +19,7 @@ pub view PaintScreen(on.print, on.try_it) {
         label="Your picture"
         frame={Frame.roomy(studio.current.clues)}
         clues={studio.current.clues}
-        inked={studio.current.design.picture}
-        givens={studio.current.design.mask()}
+        design={studio.current.design}
         on.press={studio.begin_stroke(value.cell, value.is_secondary)}
         on.move={studio.extend_stroke(value)}
         on.release={studio.end_stroke()}

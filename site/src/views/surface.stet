@@ -1,8 +1,8 @@
 // A board that can be drawn on with a mouse, a finger or the keyboard.
-import ../rules/design { Mask }
+import ../rules/design { Design }
 import ../rules/drawing { Frame, column_band, row_band, squares }
 import ../rules/grid { Cell }
-import ../rules/picture { Clues, Picture }
+import ../rules/picture { Clues }
 import ../state/gestures
 import ./board { Bands, Board }
 
@@ -21,14 +21,13 @@ table arrow_step(key: Str) -> (Int, Int)? {
   else         => none
 }
 
-// A press is always on the grid, but a drag may leave it. It ends in `on.release`, or in
-// `on.abandon` if it turns out not to be a stroke.
+// `design` is what's drawn so far. A press is always on the grid, but a drag may leave it. It ends
+// in `on.release`, or in `on.abandon` if it turns out not to be a stroke.
 pub view Surface(
   label: Str,
   frame: Frame,
   clues: Clues,
-  inked: Picture,
-  givens: Mask,
+  design: Design,
   on.press: Press,
   on.move: Cell,
   on.release,
@@ -42,7 +41,7 @@ pub view Surface(
   var holder = Holder.nobody
   var has_dragged = false
 
-  live shown_cursor = inked.nearest(@cursor)
+  live shown_cursor = design.picture.nearest(@cursor)
 
   fn cell_under(event: PointerEvent) -> Cell {
     frame.cell_at(event.x / event.width, event.y / event.height)
@@ -54,7 +53,7 @@ pub view Surface(
 
   fn press_pointer(event: PointerEvent) {
     cell = cell_under(event)
-    if not is_open_to(event) or not inked.has(cell) { return }
+    if not is_open_to(event) or not design.picture.has(cell) { return }
     if event.button != 0 and event.button != right_button { return }
     if gestures.repeats_click(event) { return }
     (@holder, @has_dragged, @cursor) = (:pointer(event), false, cell)
@@ -65,7 +64,7 @@ pub view Surface(
     if not is_open_to(event) { return }
     if @holder is :pointer(press) and gestures.is_drag(press, event) { @has_dragged = true }
     cell = cell_under(event)
-    @is_pointed_at = inked.has(cell)
+    @is_pointed_at = design.picture.has(cell)
     if cell == @cursor { return }
     @cursor = cell
     if is_held_by(event) { on.move(cell) }
@@ -101,7 +100,7 @@ pub view Surface(
     } else if arrow_step(event.key) is some((across, down)) {
       event.prevent_default()
       if @holder is :pointer(_) { return }
-      @cursor = inked.nearest(@shown_cursor.moved(across, down))
+      @cursor = design.picture.nearest(@shown_cursor.moved(across, down))
       if @holder is :keys { on.move(@cursor) }
     }
   }
@@ -133,8 +132,8 @@ pub view Surface(
       <path class="cursor" d={squares([@shown_cursor])}/>
     </Board>
     <p class="sr-only" aria-live={if @is_pointed_at { "off" } else { "polite" }}>
-      "{@shown_cursor.name()}, {if inked.at(@shown_cursor) { "filled" } else { "not filled" }}"
-      if givens.has(@shown_cursor) and givens.at(@shown_cursor) { ", given" }
+      "{@shown_cursor.name()}, {if design.picture.at(@shown_cursor) { "filled" } else { "not filled" }}"
+      if design.is_given(@shown_cursor) { ", given" }
     </p>
   </div>
 }

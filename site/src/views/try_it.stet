@@ -32,8 +32,7 @@ pub view TryScreen() {
         label="Your attempt"
         frame={Frame.snug(studio.current.clues)}
         clues={studio.current.clues}
-        inked={attempt.filled}
-        givens={studio.current.design.mask()}
+        design={studio.current.design.with_picture(attempt.filled)}
         on.press={attempt.begin_stroke(value.cell, if value.is_secondary { :blank } else { @mark })}
         on.move={attempt.extend_stroke(value)}
         on.release={attempt.end_stroke()}

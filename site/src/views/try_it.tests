@@ -1,4 +1,4 @@
-import test_tabs { BrowserTab, css, open_blank_tab, open_tab, wait }
+import test_tabs { BrowserTab, css, open_blank_tab, open_tab, role, wait }
 
 import ../helpers {
   cells_in, drag, given_teacup, givens_on, open_design, open_with, pick, point_at, row_clues,
@@ -159,4 +159,22 @@ test "a try outlasts opening a picture with the same cells and givens, but not a
   expect tab.value("Picture's name") == "With love"
   tab.click("Try it")
   expect own_marks(tab) == ("", "")
+}
+
+test "the cursor reads out her own marks and the givens, even as another tab resizes the picture" {
+  tab = open_design(design_of("X#o .#."))
+  tab.click("Try it")
+  cursor = css(".paper [aria-live]")
+  expect tab.texts(cursor) == ["row 1, column 1, filled, given"]
+  tab.press_in("Your attempt", "right")
+  expect tab.texts(cursor) == ["row 1, column 2, not filled"]
+  for key in ["space", "right"] { tab.press(key) }
+  expect tab.texts(cursor) == ["row 1, column 3, not filled, given"]
+
+  other = open_tab("/")
+  for (width, said) in [("7", "column 3, filled, given"), ("2", "column 2, not filled")] {
+    other.type(role(:field, "Width"), width)
+    wait(1s)
+    expect tab.texts(cursor) == ["row 1, {said}"] and own_marks(tab) == ("", "")
+  }
 }
