@@ -37,11 +37,12 @@ pub fn saved_text(tab: BrowserTab) -> Text {
   tab.stored(:unsent, "shelf") else panic("nothing is saved")
 }
 
+pub fn saved_shelf(tab: BrowserTab) -> Shelf { json.decode<Shelf>(saved_text(tab)) }
+
 // The open picture, as it would come back after a reload.
-pub fn saved_picture(tab: BrowserTab) -> Picture {
-  saved = json.try_decode<Shelf>(saved_text(tab)) else panic("the shelf can't be read")
-  saved.entries[0].design.picture
-}
+pub fn saved_design(tab: BrowserTab) -> Design { saved_shelf(tab).entries[0].design }
+
+pub fn saved_picture(tab: BrowserTab) -> Picture { saved_design(tab).picture }
 
 // The cells that a path covers, as "x,y" in the order that they're drawn.
 pub fn cells_in(tab: BrowserTab, selector: Str) -> Text {
@@ -54,6 +55,11 @@ pub fn cells_in(tab: BrowserTab, selector: Str) -> Text {
     })
     .join(" ")
 }
+
+// The filled cells of the board that can be drawn on.
+pub fn ink(tab: BrowserTab) -> Text { cells_in(tab, ".surface .ink") }
+
+pub fn count_filled(tab: BrowserTab) -> Int { ink(tab).words().list().size }
 
 // The solid givens, and then the dots.
 pub fn givens_on(tab: BrowserTab, board: Str = ".desk") -> (Text, Text) {

@@ -1,7 +1,7 @@
 import json
 import test_tabs { BrowserTab, becomes_true, css, open_tab, role, wait }
 
-import ../helpers { cells_in, drag, given_teacup, open_design, own_names, pick, saved_text }
+import ../helpers { drag, given_teacup, ink, open_design, own_names, pick, saved_text }
 import ../rules/picture { to_text }
 
 with test_tabs
@@ -24,7 +24,7 @@ test "a backup adds what was deleted or changed since, once, and other files cha
   set_time_limit(120s)
   tab = open_tab("/")
   for name in ["Night owl", "Spare key", "With love"] { pick(tab, "Start from {name}") }
-  heart = cells_in(tab, ".surface .ink")
+  heart = ink(tab)
   tab.click("Pictures")
   delete(tab, "Time for tea")
   tab.click("Save a backup")
@@ -46,9 +46,9 @@ test "a backup adds what was deleted or changed since, once, and other files cha
   }
 
   tab.click("Close")
-  expect saved_text(tab) == restored and cells_in(tab, ".surface .ink") == "0,0 {heart}"
+  expect saved_text(tab) == restored and ink(tab) == "0,0 {heart}"
   tab.click("Undo")
-  expect cells_in(tab, ".surface .ink") == heart and not tab.is_visible(role(:alert))
+  expect ink(tab) == heart and not tab.is_visible(role(:alert))
 }
 
 test "a damaged picture in a backup doesn't hide the rest, and is warned of until that's dismissed" {
@@ -60,7 +60,7 @@ test "a damaged picture in a backup doesn't hide the rest, and is warned of unti
   expect tab.texts(css(".own .name")) == ["Time for tea", "A", "C"]
   tab.click("Open C")
   tab.press_in("Your picture", "i")
-  expect cells_in(tab, ".surface .ink") == "1,1"
+  expect ink(tab) == "1,1"
   expect tab.texts(role(:alert)) == ["1 picture couldn't be read from the backup."]
   tab.click("Dismiss")
   expect not tab.is_visible(role(:alert))
@@ -119,5 +119,5 @@ test "a picture comes back from a backup without its steps or its cropped part" 
   tab.click("Open Spare key")
   expect tab.is_disabled("Undo")
   tab.type(role(:field, "Width"), "15")
-  expect cells_in(tab, ".surface .ink") == "5,2 6,2 7,2 8,2 9,2"
+  expect ink(tab) == "5,2 6,2 7,2 8,2 9,2"
 }

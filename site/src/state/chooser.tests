@@ -1,7 +1,7 @@
 import test_tabs { BrowserTab, becomes_true, css, open_tab, wait }
 
 import ../helpers {
-  cells_in, givens_on, open_design, open_with, pick, saved_picture, saved_text, verdict,
+  givens_on, ink, open_design, open_with, pick, saved_picture, saved_text, verdict,
 }
 import ../rules/helpers as rule_helpers { design_of, giving, snowman }
 import ../rules/model { speckled }
@@ -116,7 +116,7 @@ test "with storage full, it keeps the changes that couldn't be saved" {
   tab = open_with("#.. .#.")
   tab.set_storage_full(true)
   tab.press("d")
-  expect choose_on(tab) == "Added 1 given." and cells_in(tab, ".surface .ink") == "1,0 2,1"
+  expect choose_on(tab) == "Added 1 given." and ink(tab) == "1,0 2,1"
 }
 
 test "it goes on through a rename, a second press and a look at another screen" {

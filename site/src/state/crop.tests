@@ -3,15 +3,15 @@ import json
 import random
 import test_tabs { BrowserTab, open_tab, role, wait }
 
-import ../helpers { cells_in, drag, givens_on, open_design, open_with, pick, saved_text }
+import ../helpers {
+  count_filled, drag, givens_on, ink, open_design, open_with, pick, saved_design, saved_text,
+}
 import ../rules/design { Design }
 import ../rules/grid { Side }
 import ../rules/model { speckled, with_some_givens }
 import ../rules/shelf { Shelf }
 
 with test_tabs
-
-fn ink(tab: BrowserTab) -> Text { cells_in(tab, ".surface .ink") }
 
 fn set_width(tab: BrowserTab, width: Int) { tab.type(role(:field, "Width"), "{width}") }
 
@@ -47,7 +47,7 @@ test "they come back after more sizes than there are saved steps" {
   expect tab.value(role(:field, "Width")) == "3"
   tab.reload()
   set_width(tab, 25)
-  expect ink(tab).words().list().size == 100
+  expect count_filled(tab) == 100
 }
 
 test "they don't once the picture has changed in another way" {
@@ -103,16 +103,14 @@ test "in either tab, a size is cut from the picture as it was last changed, what
       }
       :invert => {
         tab.press_in("Your picture", "i")
-        whole = open_one(tab)
+        whole = saved_design(tab)
       }
     }
 
     (width, height) = (Side(2 + dice.below(11)), Side(2 + dice.below(11)))
     set_width(tab, width)
     tab.type(role(:field, "Height"), "{height}")
-    expect open_one(tab) == whole.resized(width, height)
+    expect saved_design(tab) == whole.resized(width, height)
     wait(1s)
   }
 }
-
-fn open_one(tab: BrowserTab) -> Design { json.decode<Shelf>(saved_text(tab)).entries[0].design }

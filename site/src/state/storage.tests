@@ -2,7 +2,7 @@
 import json
 import test_tabs { BrowserTab, open_tab, wait }
 
-import ../helpers { cells_in, drag, full_warning, own_names, pick, saved_text }
+import ../helpers { drag, full_warning, ink, own_names, pick, saved_shelf, saved_text }
 import ../rules/design { Design }
 import ../rules/helpers as rule_helpers { design_of }
 import ../rules/picture { blank }
@@ -14,7 +14,7 @@ with test_tabs
 const quota = 5 * 1024 * 1024
 
 fn step_counts(tab: BrowserTab) -> List<Size> {
-  json.decode<Shelf>(saved_text(tab)).entries.map(entry => entry.steps.size)
+  saved_shelf(tab).entries.map(entry => entry.steps.size)
 }
 
 // The teacup has 20 steps, and the owl, which is open, has 5.
@@ -46,12 +46,12 @@ test "with storage nearly full, the oldest picture's steps make room for a new p
 
 test "if nothing can be saved, the page says so, Undo still works, and no steps are lost" {
   tab = open_with_steps()
-  before = cells_in(tab, ".surface .ink")
+  before = ink(tab)
   tab.set_storage_full(true)
   tab.press("i")
   expect tab.is_visible(full_warning)
   tab.click("Undo")
-  expect cells_in(tab, ".surface .ink") == before
+  expect ink(tab) == before
   tab.set_storage_full(false)
   tab.click("Redo")
   expect not tab.is_visible(full_warning) and step_counts(tab) == [6, 20]
@@ -108,8 +108,7 @@ test "a picture that couldn't be saved is saved once another tab has made room" 
     for tab in [first, second] {
       if reloads { tab.reload() }
       expect own_names(tab) == ["Untitled", "With love", "Small"]
-      expect cells_in(tab, ".surface .ink") == "0,0 2,0 4,0 6,0"
-        and not tab.is_visible(full_warning)
+      expect ink(tab) == "0,0 2,0 4,0 6,0" and not tab.is_visible(full_warning)
     }
   }
 }

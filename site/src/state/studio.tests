@@ -1,7 +1,7 @@
 import json
 import test_tabs { open_tab, role, wait }
 
-import ../helpers { cells_in, drag, open_with, point_at, row_clues, saved_picture, verdict }
+import ../helpers { drag, ink, open_with, point_at, row_clues, saved_picture, verdict }
 import ../rules/helpers as rule_helpers { design_of, picture_of }
 import ../rules/shelf { Entry }
 import ../rules/snapshot { packed }
@@ -29,10 +29,10 @@ test "each of several pictures comes back after a reload, with its own name and 
   tab.click("Open Test card")
   drag(tab, [(0, 1)])
   tab.reload()
-  expect cells_in(tab, ".surface .ink") == "0,0 1,0 0,1 2,1"
+  expect ink(tab) == "0,0 1,0 0,1 2,1"
   tab.click("Pictures")
   tab.click("Open {odd_name}")
-  expect cells_in(tab, ".surface .ink") == "14,0" and tab.value("Picture's name") == odd_name
+  expect ink(tab) == "14,0" and tab.value("Picture's name") == odd_name
 }
 
 test "a change goes to its own picture, even if another tab has just started one unheard" {

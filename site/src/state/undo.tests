@@ -3,7 +3,8 @@ import random
 import test_tabs { BrowserTab, open_tab, role, wait }
 
 import ../helpers {
-  cells_in, choose_tool, drag, open_with, own_names, pick, saved_picture, saved_text,
+  choose_tool, count_filled, drag, ink, open_with, own_names, pick, saved_design, saved_picture,
+  saved_text,
 }
 import ../rules/design { Design }
 import ../rules/picture { Picture }
@@ -11,10 +12,6 @@ import ../rules/samples
 import ../rules/snapshot { packed }
 
 with test_tabs
-
-fn ink(tab: BrowserTab) -> Text { cells_in(tab, ".surface .ink") }
-
-fn count_filled(tab: BrowserTab) -> Int { ink(tab).words().list().size }
 
 fn press_times(tab: BrowserTab, key: Str, count: Int) {
   tab.focus("Your picture")
@@ -152,7 +149,7 @@ test "two pictures with the same id and the same cells still have their own step
 test "a damaged step costs neither the picture nor its other steps" {
   tab = open_with_dot()
   tab.press("d")
-  second_step = `"` + packed(Design(saved_picture(tab))) + `"`
+  second_step = `"` + packed(saved_design(tab)) + `"`
   tab.press("d")
   tab.store(:unsent, "shelf", saved_text(tab).replace(second_step, each(`"junk"`, "7")))
   tab.reload()

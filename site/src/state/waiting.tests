@@ -1,9 +1,9 @@
 // Whenever storage is full, and in whichever tab, a change is warned of and then saved later.
 import json
 import random
-import test_tabs { BrowserTab, css, open_tab, wait }
+import test_tabs { BrowserTab, open_tab, wait }
 
-import ../helpers { cells_in, drag, full_warning, open_with, own_names, pick, saved_text }
+import ../helpers { drag, full_warning, ink, open_with, own_names, pick, saved_shelf }
 import ../rules/helpers as rule_helpers { design_of }
 import ../rules/shelf { Shelf, blank_design }
 
@@ -12,7 +12,7 @@ with test_tabs
 type Act = start | paint | rename | open | delete
 
 fn saved_names(tab: BrowserTab) -> List<Text> {
-  json.decode<Shelf>(saved_text(tab)).entries.map(entry => Text(entry.title()))
+  saved_shelf(tab).entries.map(entry => Text(entry.title()))
 }
 
 // Each version of a picture gets a name of its own. It's owed to her until she changes or deletes
@@ -109,12 +109,11 @@ test "if another tab has changed or deleted a picture that's waiting, it's saved
   wait(1s)
   drag(first, [(2, 1)])
   theirs = if is_deleted { blank_design } else { design_of("... #..") }
-  expect json.decode<Shelf>(saved_text(first)).entries.map(entry => entry.design)
-    == [design_of(".#. ..#"), theirs]
+  expect saved_shelf(first).entries.map(entry => entry.design) == [design_of(".#. ..#"), theirs]
 
   // It still has all its steps, which is more than are saved.
   for _ in 0..23 { first.press("ctrl+z") }
-  expect cells_in(first, ".surface .ink") == "0,0" and first.is_disabled("Undo")
+  expect ink(first) == "0,0" and first.is_disabled("Undo")
 }
 
 test "a deletion that's waiting is dropped if another tab has changed that picture" {
@@ -140,7 +139,5 @@ test "a deletion that's waiting is dropped if another tab has changed that pictu
   wait(1s)
   expect not first.is_visible(full_warning)
   for tab in [first, second] { expect own_names(tab) == ["Untitled", "Bee", "Ant"] }
-  expect json.decode<Shelf>(saved_text(first)).entries
-      .map(entry => entry.design.picture.count(true))
-    == [1, 3, 1]
+  expect saved_shelf(first).entries.map(entry => entry.design.picture.count(true)) == [1, 3, 1]
 }

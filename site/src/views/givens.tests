@@ -1,7 +1,7 @@
 import test_tabs { BrowserTab, becomes_true, css, open_tab, role, wait }
 
 import ../helpers {
-  cells_in, choose_tool, column_clues, drag, given_teacup, givens_on, open_design, open_with,
+  cells_in, choose_tool, column_clues, drag, given_teacup, givens_on, ink, open_design, open_with,
   point_at, row_clues, saved_picture, verdict,
 }
 import ../rules/helpers as rule_helpers { design_of, picture_of }
@@ -10,9 +10,7 @@ with test_tabs
 
 fn count_said(tab: BrowserTab) -> Text { tab.texts(css(".givens h2")).join("") }
 
-fn painted(tab: BrowserTab) -> List<Text> {
-  [cells_in(tab, ".surface .ink"), row_clues(tab), column_clues(tab)]
-}
+fn painted(tab: BrowserTab) -> List<Text> { [ink(tab), row_clues(tab), column_clues(tab)] }
 
 test "two givens make the teacup ready, and leave its cells and clues alone" {
   set_time_limit(120s)

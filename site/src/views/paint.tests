@@ -1,6 +1,6 @@
 import test_tabs { becomes_true, css, open_tab, wait }
 
-import ../helpers { cells_in, column_clues, drag, open_design, point_at, row_clues, verdict }
+import ../helpers { cells_in, column_clues, drag, ink, open_design, point_at, row_clues, verdict }
 import ../rules/design { Design }
 import ../rules/grid { Grid }
 import ../rules/model { speckled }
@@ -18,7 +18,7 @@ test "the clues and the shading follow a stroke before it ends" {
   tab.pointer_up()
   point_at(tab, 12, 0)
   expect row_clues(tab).starts_with("6 | 1 1 |")
-  expect cells_in(tab, ".surface .ink").starts_with("3,0 4,0 5,0 6,0 7,0 8,0 3,1 7,1 ")
+  expect ink(tab).starts_with("3,0 4,0 5,0 6,0 7,0 8,0 3,1 7,1 ")
   expect cells_in(tab, ".shading") == "" and verdict(tab) == "Ready to print"
 }
 
@@ -53,7 +53,7 @@ test "the mirror paints both sides" {
   tab = open_tab("/")
   tab.click("Mirror")
   drag(tab, [(0, 0), (1, 0)])
-  expect cells_in(tab, ".surface .ink").starts_with("0,0 1,0 4,0 8,0 13,0 14,0 3,1 ")
+  expect ink(tab).starts_with("0,0 1,0 4,0 8,0 13,0 14,0 3,1 ")
 }
 
 test "the keyboard paints while Space is held, and stops at the edge" {
@@ -132,7 +132,7 @@ test "the right button only erases" {
     tab.right_click(css(".surface"))
   }
 
-  expect cells_in(tab, ".surface .ink").starts_with("8,0 3,1 ")
+  expect ink(tab).starts_with("8,0 3,1 ")
 }
 
 test "Plain view hides just Paint's hatching and pins, until a reload" {
@@ -177,9 +177,9 @@ test "a stroke keeps Mirror as it was when the stroke began" {
   tab.key_down("space")
   for key in ["right", "m", "right"] { tab.press(key) }
   tab.key_up("space")
-  expect cells_in(tab, ".surface .ink") == "0,0 1,0 2,0"
+  expect ink(tab) == "0,0 1,0 2,0"
   for key in ["down", "space"] { tab.press(key) }
-  expect cells_in(tab, ".surface .ink") == "0,0 1,0 2,0 2,1 12,1"
+  expect ink(tab) == "0,0 1,0 2,0 2,1 12,1"
   for _ in 0..2 { tab.click("Undo") }
-  expect cells_in(tab, ".surface .ink") == "" and tab.is_disabled("Undo")
+  expect ink(tab) == "" and tab.is_disabled("Undo")
 }

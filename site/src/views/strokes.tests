@@ -2,7 +2,7 @@
 import random
 import test_tabs { BrowserTab, css }
 
-import ../helpers { cells_in, open_with, point_at }
+import ../helpers { ink, open_with, point_at }
 import ../rules/drawing { middle }
 import ../rules/grid { Cell, Grid }
 import ../rules/picture { blank }
@@ -78,9 +78,9 @@ test "whatever another hand does meanwhile, a stroke marks just its own cells" {
   lift(tab, owner)
   if mode == "Mirror" { passed += passed.map(own => grid.opposite(own)) }
   expected = Grid.filled_by(side, side, (x, y) => passed.has(Cell { x, y })).cells_with(true)
-  expect cells_in(tab, ".surface .ink") == expected.map(it => "{it.x},{it.y}").join(" ")
+  expect ink(tab) == expected.map(it => "{it.x},{it.y}").join(" ")
   tab.click("Undo")
-  expect cells_in(tab, ".surface .ink") == ""
+  expect ink(tab) == ""
 }
 
 test "a stroke that goes on after a spell with the bucket cuts no corner" {
@@ -92,5 +92,5 @@ test "a stroke that goes on after a spell with the bucket cuts no corner" {
   tab.press("p")
   point_at(tab, 4, 4)
   lift(tab, :mouse)
-  expect cells_in(tab, ".surface .ink") == "0,0 4,4"
+  expect ink(tab) == "0,0 4,4"
 }

@@ -1,6 +1,6 @@
 import test_tabs { BrowserTab, css, open_tab, wait }
 
-import ../helpers { cells_in, open_with, point_at, saved_picture }
+import ../helpers { cells_in, ink, open_with, point_at, saved_picture }
 import ../rules/picture { to_text }
 
 with test_tabs
@@ -76,7 +76,7 @@ test "pinching to zoom leaves the picture alone" {
   tab.finger_move("Your picture", 95.0, 95.0, finger: 2)
   tab.finger_up()
   tab.finger_up(finger: 2)
-  expect cells_in(tab, ".surface .ink") == "2,2"
+  expect ink(tab) == "2,2"
 }
 
 test "wherever a pinch begins, and with any tool, it leaves the cells and their history alone" {
@@ -86,7 +86,7 @@ test "wherever a pinch begins, and with any tool, it leaves the cells and their 
   tab.press("i")
   tab.click("Undo")
   tab.click(tool)
-  before = (cells_in(tab, ".surface .ink"), saved_picture(tab))
+  before = (ink(tab), saved_picture(tab))
 
   on_ink = (css(".surface"), 39.0, 39.0)
   on_blank = (css(".surface"), 90.0, 90.0)
@@ -98,7 +98,7 @@ test "wherever a pinch begins, and with any tool, it leaves the cells and their 
   tab.finger_move(css(".surface"), -30.0, -30.0, finger: if first == off_board { 2 } else { 1 })
   tab.finger_up()
   tab.finger_up(finger: 2)
-  expect (cells_in(tab, ".surface .ink"), saved_picture(tab)) == before
+  expect (ink(tab), saved_picture(tab)) == before
   expect tab.is_disabled("Undo") and (tool == "Try it" or tab.is_enabled("Redo"))
 
   // One finger still draws afterward, even if a call then interrupts it.

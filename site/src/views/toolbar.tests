@@ -1,8 +1,7 @@
 import test_tabs { css, open_tab, role }
 
 import ../helpers {
-  cells_in, choose_tool, column_clues, drag, open_with, row_clues, saved_picture, start_blank,
-  verdict,
+  choose_tool, column_clues, drag, ink, open_with, row_clues, saved_picture, start_blank, verdict,
 }
 import ../rules/edits { resized }
 import ../rules/model { speckled }
@@ -23,11 +22,11 @@ test "a cleared picture isn't called ready" {
 
 test "Undo brings back what a smaller size cropped" {
   tab = open_tab("/")
-  before = cells_in(tab, ".surface .ink")
+  before = ink(tab)
   tab.type("Height", "3")
   expect row_clues(tab) == "1 11 | 1 9 2 | 1 9 1"
   tab.click("Undo")
-  expect cells_in(tab, ".surface .ink") == before and tab.value("Height") == "15"
+  expect ink(tab) == before and tab.value("Height") == "15"
 }
 
 // The browser picks an option at each key, so typing "19" chooses 10 on the way.
@@ -79,7 +78,7 @@ test "the picture moves the way that each tool says" {
     ("Move right", "1,0"), ("Move down", "1,1"), ("Move left", "0,1"), ("Move up", "0,0"),
   ] {
     choose_tool(tab, tool)
-    expect cells_in(tab, ".surface .ink") == cell
+    expect ink(tab) == cell
   }
 }
 

@@ -1,8 +1,8 @@
 import test_tabs { BrowserTab, css, open_blank_tab, open_tab, role, wait }
 
 import ../helpers {
-  cells_in, drag, given_teacup, givens_on, open_design, open_with, pick, point_at, row_clues,
-  saved_picture,
+  cells_in, count_filled, drag, given_teacup, givens_on, ink, open_design, open_with, pick,
+  point_at, row_clues, saved_picture,
 }
 import ../rules/drawing { middle }
 import ../rules/helpers as rule_helpers { design_of }
@@ -14,7 +14,7 @@ fn progress(tab: BrowserTab) -> Text { tab.texts(css(".attempt-progress h2")).jo
 test "clues fade as their lines are met, until it's solved" {
   tab = open_with("##. .#.")
   tab.click("Try it")
-  expect cells_in(tab, ".surface .ink") == "" and progress(tab) == "1 of 5 lines match"
+  expect ink(tab) == "" and progress(tab) == "1 of 5 lines match"
   drag(tab, [(0, 0), (1, 0)])
   expect progress(tab) == "3 of 5 lines match" and row_clues(tab) == "2 | 1"
   expect tab.texts(css(".row-clue.met")) == ["2"]
@@ -43,15 +43,15 @@ test "an attempt leaves the picture alone, and lasts until that changes" {
   tab.click("Try it")
   drag(tab, [(2, 1)])
   tab.click("Paint")
-  expect cells_in(tab, ".surface .ink") == "0,0 1,0 1,1"
+  expect ink(tab) == "0,0 1,0 1,1"
   tab.click("Try it")
-  expect cells_in(tab, ".surface .ink") == "2,1"
+  expect ink(tab) == "2,1"
   tab.click("Paint")
   tab.type("Width", "5")
   tab.click("Try it")
   expect tab.is_disabled("Undo")
   drag(tab, [(4, 0)])
-  expect cells_in(tab, ".surface .ink") == "4,0"
+  expect ink(tab) == "4,0"
 }
 
 test "its clues are boxed as on the sheets" {
@@ -62,9 +62,7 @@ test "its clues are boxed as on the sheets" {
   expect on_sheet is not none and tab.attribute(css(".surface .clue-boxes"), "d") == on_sheet
 }
 
-fn own_marks(tab: BrowserTab) -> (Text, Text) {
-  (cells_in(tab, ".surface .ink"), cells_in(tab, ".surface .dots"))
-}
+fn own_marks(tab: BrowserTab) -> (Text, Text) { (ink(tab), cells_in(tab, ".surface .dots")) }
 
 test "a try starts with the givens, and no stroke, Undo or Start over changes them" {
   set_time_limit(120s)
@@ -140,7 +138,7 @@ test "at the foot of the page, the grid stays put under the stroke that solves t
   }
 
   if is_touch { tab.finger_up() } else { tab.pointer_up() }
-  expect progress(tab) == "Solved!" and cells_in(tab, ".surface .ink").words().list().size == 31
+  expect progress(tab) == "Solved!" and count_filled(tab) == 31
   expect tab.bounding_box(css(".surface")) == before
 }
 

@@ -1,6 +1,6 @@
 import test_tabs { css, open_tab, role }
 
-import ../helpers { cells_in, drag, open_with, own_names }
+import ../helpers { drag, ink, open_with, own_names }
 
 with test_tabs
 
@@ -25,7 +25,7 @@ test "one damaged picture doesn't hide the rest, and the old text is kept" {
   tab.click("Delete")
   expect tab.texts(css(".own .name")) == ["A", "C"]
   tab.reload()
-  expect own_names(tab) == ["A", "C"] and cells_in(tab, ".surface .ink") == "0,0 2,1"
+  expect own_names(tab) == ["A", "C"] and ink(tab) == "0,0 2,1"
   expect tab.stored(:unsent, "shelf.unread") == damaged
 }
 
@@ -63,7 +63,7 @@ test "a picture whose givens are damaged opens without them, and the old text is
   tab = open_tab("/")
   tab.store(:unsent, "shelf", text)
   tab.reload()
-  expect cells_in(tab, ".surface .ink") == "0,0 0,1 1,1" and tab.is_visible("No givens")
+  expect ink(tab) == "0,0 0,1 1,1" and tab.is_visible("No givens")
   tab.click("New")
   expect own_names(tab) == ["Untitled", "A"] and not tab.is_visible(role(:alert))
   expect tab.stored(:unsent, "shelf.unread") == text
