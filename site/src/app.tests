@@ -1,6 +1,8 @@
 import test_tabs { BrowserTab, css, open_tab, wait }
 
-import ./helpers { cells_in, column_clues, open_with, point_at, row_clues, saved_text, verdict }
+import ./helpers {
+  cells_in, column_clues, open_with, point_at, reload_with, row_clues, saved_text, verdict,
+}
 
 with test_tabs
 
@@ -47,8 +49,7 @@ test "the largest grid and all its clues fit a laptop's window, even under a war
   expect_board_in_view(tab)
   expect tab.bounding_box(css(".desk .bare")).height >= 25.0 * 15.0
 
-  tab.store(:unsent, "shelf", saved_text(tab).replace("}]}", "},null]}"))
-  tab.reload()
+  reload_with(tab, saved_text(tab).replace("}]}", "},null]}"))
   expect tab.is_visible("Dismiss")
   expect_board_in_view(tab)
 }

@@ -1,6 +1,6 @@
 // Helpers for page tests, which draw on a board and read it back.
 import json
-import test_tabs { BrowserTab, css, open_tab }
+import test_tabs { BrowserTab, css, open_tab, role }
 
 import ./rules/design { Design }
 import ./rules/drawing { cell_size, middle }
@@ -11,26 +11,33 @@ import ./rules/shelf { Shelf }
 
 pub const full_warning = "Your changes couldn't be saved on this device."
 
-pub fn open_design(design: Design) -> BrowserTab {
-  tab = open_tab("/")
-  tab.store(:unsent, "shelf", json.encode(Shelf("Time for tea", design)))
+pub fn given_teacup() -> Design { giving(samples.teacup, [(4, 0), (7, 0)]) }
+
+// Replaces the saved text, as another tab would.
+pub fn store_text(tab: BrowserTab, text: Str?, is_heard: Bool = true) {
+  tab.store(:unsent, "shelf", text, is_heard: is_heard)
+}
+
+pub fn reload_with(tab: BrowserTab, text: Str) {
+  store_text(tab, text)
   tab.reload()
+}
+
+// These four open the page with something saved.
+pub fn open_text(text: Str) -> BrowserTab {
+  tab = open_tab("/")
+  reload_with(tab, text)
   tab
 }
 
-pub fn given_teacup() -> Design { giving(samples.teacup, [(4, 0), (7, 0)]) }
+pub fn open_shelf(shelf: Shelf) -> BrowserTab { open_text(json.encode(shelf)) }
 
-// Opens the page with this picture saved. Spaces separate its rows.
+pub fn open_design(design: Design) -> BrowserTab { open_shelf(Shelf("Time for tea", design)) }
+
+// Spaces separate the picture's rows. The text has just the fields that it needs.
 pub fn open_with(picture: Str) -> BrowserTab {
   rows = json.encode(picture.words().list().map(row => Text(row)))
-  tab = open_tab("/")
-  tab.store(
-    :unsent,
-    "shelf",
-    `{"next_id":1,"entries":[{"id":0,"name":"Test card","rows":` + rows + "}]}",
-  )
-  tab.reload()
-  tab
+  open_text(`{"next_id":1,"entries":[{"id":0,"name":"Test card","rows":` + rows + "}]}")
 }
 
 pub fn saved_text(tab: BrowserTab) -> Text {
@@ -90,15 +97,20 @@ pub fn drag(tab: BrowserTab, cells: [(Int, Int)]) {
   tab.pointer_up()
 }
 
-pub fn choose_tool(tab: BrowserTab, label: Str) {
+// Runs a command from "More tools", such as "Invert".
+pub fn run_from_menu(tab: BrowserTab, label: Str) {
   tab.click("More tools")
   tab.click(label)
 }
 
+pub fn set_width(tab: BrowserTab, width: Int) { tab.type(role(:field, "Width"), "{width}") }
+
+pub fn set_height(tab: BrowserTab, height: Int) { tab.type(role(:field, "Height"), "{height}") }
+
 pub fn start_blank(tab: BrowserTab, width: Int, height: Int) {
-  tab.type("Width", "{width}")
-  tab.type("Height", "{height}")
-  choose_tool(tab, "Clear")
+  set_width(tab, width)
+  set_height(tab, height)
+  run_from_menu(tab, "Clear")
 }
 
 // The names that Pictures lists as someone's own.
@@ -113,4 +125,9 @@ pub fn own_names(tab: BrowserTab) -> List<Text> {
 pub fn pick(tab: BrowserTab, label: Str) {
   tab.click("Pictures")
   tab.click(label)
+}
+
+// Deletes a picture in Pictures, says yes to the question, and closes Pictures again.
+pub fn delete(tab: BrowserTab, name: Str) {
+  for label in ["Pictures", "Delete {name}", "Delete", "Close"] { tab.click(label) }
 }

@@ -1,10 +1,19 @@
 import json
-import test_tabs { BrowserTab, becomes_true, css, open_tab, role, wait }
+import test_tabs { BrowserTab, TestFile, becomes_true, css, open_tab, role, wait }
 
-import ../helpers { drag, given_teacup, ink, open_design, own_names, pick, saved_text }
+import ../helpers {
+  delete, drag, given_teacup, ink, open_design, own_names, pick, saved_text, set_width,
+}
 import ../rules/picture { to_text }
 
 with test_tabs
+
+// Returns the one file that's downloaded.
+fn save_backup(tab: BrowserTab) -> TestFile {
+  for label in ["Pictures", "Save a backup", "Close"] { tab.click(label) }
+  expect becomes_true(20s, () => tab.downloads().size == 1)
+  tab.downloads()[0]
+}
 
 // Returns what the page says about it. Pictures has to be open.
 fn open_backup(tab: BrowserTab, contents: [u8]) -> Text {
@@ -15,24 +24,15 @@ fn open_backup(tab: BrowserTab, contents: [u8]) -> Text {
   tab.texts(report).join("")
 }
 
-fn delete(tab: BrowserTab, name: Str) {
-  tab.click("Delete {name}")
-  tab.click("Delete")
-}
-
 test "a backup adds what was deleted or changed since, once, and other files change nothing" {
   set_time_limit(120s)
   tab = open_tab("/")
   for name in ["Night owl", "Spare key", "With love"] { pick(tab, "Start from {name}") }
   heart = ink(tab)
-  tab.click("Pictures")
   delete(tab, "Time for tea")
-  tab.click("Save a backup")
-  expect becomes_true(20s, () => tab.downloads().size == 1)
-  file = tab.downloads()[0]
+  file = save_backup(tab)
   expect file.name == "picture-logic-backup.json"
   delete(tab, "Spare key")
-  tab.click("Close")
   wait(1s)
   drag(tab, [(0, 0)])
 
@@ -75,24 +75,18 @@ test "a tab that couldn't save doesn't skip a picture that another tab has delet
   first.set_storage_full(true)
   first.click("New")
   first.set_storage_full(false)
-  for label in ["Pictures", "Save a backup"] { second.click(label) }
-  expect becomes_true(20s, () => second.downloads().size == 1)
+  file = save_backup(second)
   delete(second, "Time for tea")
   first.click("Pictures")
-  expect open_backup(first, second.downloads()[0].body)
-    == "1 added, 1 skipped as already here, 0 couldn't be read."
+  expect open_backup(first, file.body) == "1 added, 1 skipped as already here, 0 couldn't be read."
   expect first.texts(css(".own .name")) == ["Untitled", "Night owl", "Time for tea"]
 }
 
 test "a backup has the givens, and a picture is skipped only if they match too" {
   set_time_limit(120s)
   tab = open_design(given_teacup())
-  for label in ["Pictures", "Save a backup", "Close", "Remove givens", "Pictures"] {
-    tab.click(label)
-  }
-
-  expect becomes_true(20s, () => tab.downloads().size == 1)
-  file = tab.downloads()[0]
+  file = save_backup(tab)
+  for label in ["Remove givens", "Pictures"] { tab.click(label) }
   expect open_backup(tab, file.body) == "1 added, 0 skipped as already here, 0 couldn't be read."
   expect tab.texts(css(".own .tile"))
     == ["Time for tea 15 × 15 16 undecided", "Time for tea 15 × 15 ★★☆☆ Moderate"]
@@ -110,14 +104,13 @@ test "a picture comes back from a backup without its steps or its cropped part" 
   set_time_limit(120s)
   tab = open_tab("/")
   pick(tab, "Start from Spare key")
-  tab.type(role(:field, "Width"), "5")
-  for label in ["Pictures", "Save a backup"] { tab.click(label) }
-  expect becomes_true(20s, () => tab.downloads().size == 1)
+  set_width(tab, 5)
+  file = save_backup(tab)
   delete(tab, "Spare key")
-  expect open_backup(tab, tab.downloads()[0].body)
-    == "1 added, 1 skipped as already here, 0 couldn't be read."
+  tab.click("Pictures")
+  expect open_backup(tab, file.body) == "1 added, 1 skipped as already here, 0 couldn't be read."
   tab.click("Open Spare key")
   expect tab.is_disabled("Undo")
-  tab.type(role(:field, "Width"), "15")
+  set_width(tab, 15)
   expect ink(tab) == "5,2 6,2 7,2 8,2 9,2"
 }

@@ -1,7 +1,7 @@
 import test_tabs { BrowserTab, becomes_true, css, open_tab, wait }
 
 import ../helpers {
-  givens_on, ink, open_design, open_with, pick, saved_picture, saved_text, verdict,
+  givens_on, ink, open_design, open_with, pick, saved_picture, saved_text, store_text, verdict,
 }
 import ../rules/helpers as rule_helpers { design_of, giving, snowman }
 import ../rules/model { speckled }
@@ -107,7 +107,7 @@ test "it doesn't save over a change that it hasn't heard of" {
   tab = open_with("#.. .#.")
   tab.click("Choose givens")
   theirs = saved_text(tab).replace(".#.", "..#")
-  tab.store(:unsent, "shelf", theirs, is_heard: false)
+  store_text(tab, theirs, is_heard: false)
   wait(20s)
   expect said(tab) == "The puzzle changed, so none were added." and saved_text(tab) == theirs
 }

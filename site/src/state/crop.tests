@@ -4,7 +4,8 @@ import random
 import test_tabs { BrowserTab, open_tab, role, wait }
 
 import ../helpers {
-  count_filled, drag, givens_on, ink, open_design, open_with, pick, saved_design, saved_text,
+  count_filled, drag, givens_on, ink, open_design, open_with, pick, reload_with, saved_design,
+  saved_text, set_height, set_width,
 }
 import ../rules/design { Design }
 import ../rules/grid { Side }
@@ -12,8 +13,6 @@ import ../rules/model { speckled, with_some_givens }
 import ../rules/shelf { Shelf }
 
 with test_tabs
-
-fn set_width(tab: BrowserTab, width: Int) { tab.type(role(:field, "Width"), "{width}") }
 
 fn open_key() -> BrowserTab {
   tab = open_tab("/")
@@ -70,8 +69,7 @@ test "they outlast damage to another picture, and damage to them costs nothing e
     (`"uncropped":`, `"uncropped":7,"was":`, "2,0 3,0"),
     (`"##"`, `"#."`, "2,0"),
   )
-  tab.store(:unsent, "shelf", saved_text(tab).replace(sound, damage))
-  tab.reload()
+  reload_with(tab, saved_text(tab).replace(sound, damage))
   set_width(tab, 6)
   expect ink(tab) == expected
 }
@@ -84,7 +82,8 @@ test "in either tab, a size is cut from the picture as it was last changed, what
   var whole = with_some_givens(speckled(9, 9, u32(seed), percent: 80), u32(seed), percent: 20)
   var dice = random.new(seed)
   tabs = [open_design(whole), open_tab("/")]
-  for label in ["New", "Pictures", "Open Time for tea"] { tabs[0].click(label) }
+  tabs[0].click("New")
+  pick(tabs[0], "Open Time for tea")
   var name = "Time for tea"
   for turn in 0..12 {
     tab = tabs[dice.below(2)]
@@ -109,7 +108,7 @@ test "in either tab, a size is cut from the picture as it was last changed, what
 
     (width, height) = (Side(2 + dice.below(11)), Side(2 + dice.below(11)))
     set_width(tab, width)
-    tab.type(role(:field, "Height"), "{height}")
+    set_height(tab, height)
     expect saved_design(tab) == whole.resized(width, height)
     wait(1s)
   }

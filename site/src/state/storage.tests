@@ -2,7 +2,9 @@
 import json
 import test_tabs { BrowserTab, open_tab, wait }
 
-import ../helpers { drag, full_warning, ink, own_names, pick, saved_shelf, saved_text }
+import ../helpers {
+  delete, drag, full_warning, ink, open_shelf, own_names, pick, saved_shelf, saved_text, store_text,
+}
 import ../rules/design { Design }
 import ../rules/helpers as rule_helpers { design_of }
 import ../rules/picture { blank }
@@ -61,7 +63,7 @@ test "steps give way too when a copy of damaged text wouldn't fit" {
   set_time_limit(120s)
   tab = open_with_steps()
   (sound, damage) = each((`"next_id":2`, `"next_id":0`), (`"steps":[`, `"steps":[7,`))
-  tab.store(:unsent, "shelf", saved_text(tab).replace(sound, damage))
+  store_text(tab, saved_text(tab).replace(sound, damage))
   nearly_fill_storage(tab)
   tab.reload()
   tab.click("New")
@@ -81,9 +83,7 @@ fn open_with_no_room() -> BrowserTab {
   var shelf = Shelf("Large", Design(blank(25, 25)))
   shelf.add("Huge", Design(blank(25, 25)))
   shelf.add("Small", design_of("#. ##"))
-  tab = open_tab("/")
-  tab.store(:unsent, "shelf", json.encode(shelf))
-  tab.reload()
+  tab = open_shelf(shelf)
   nearly_fill_storage(tab)
   tab
 }
@@ -95,12 +95,12 @@ test "a picture that couldn't be saved is saved once another tab has made room" 
   first.click("New")
   drag(first, [(0, 0)])
   first.click("Dismiss")
-  for label in ["Pictures", "Delete Large", "Delete", "Delete Huge", "Delete"] {
-    second.click(label)
+  for name in ["Large", "Huge"] {
+    delete(second, name)
     wait(1s)
   }
 
-  second.click("Start from With love")
+  pick(second, "Start from With love")
   wait(1s)
   for x in [2, 4, 6] { drag(first, [(x, 0)]) }
   wait(1s)
@@ -118,7 +118,8 @@ test "steps that another tab has saved give way to a picture that's waiting" {
   first = open_with_no_room()
   second = open_tab("/")
   first.click("New")
-  for label in ["Pictures", "Delete Large", "Delete", "Open Huge"] { second.click(label) }
+  delete(second, "Large")
+  pick(second, "Open Huge")
   for _ in 0..5 { second.press_in("Your picture", "i") }
   wait(1s)
   expect step_counts(second) == [5, 0]

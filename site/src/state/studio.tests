@@ -1,7 +1,10 @@
 import json
 import test_tabs { open_tab, role, wait }
 
-import ../helpers { drag, ink, open_with, point_at, row_clues, saved_picture, verdict }
+import ../helpers {
+  drag, ink, open_with, pick, point_at, reload_with, row_clues, saved_picture, set_height,
+  set_width, store_text, verdict,
+}
 import ../rules/helpers as rule_helpers { design_of, picture_of }
 import ../rules/shelf { Entry }
 import ../rules/snapshot { packed }
@@ -25,13 +28,11 @@ test "each of several pictures comes back after a reload, with its own name and 
   tab.click("New")
   drag(tab, [(14, 0)])
   tab.type("Picture's name", odd_name)
-  tab.click("Pictures")
-  tab.click("Open Test card")
+  pick(tab, "Open Test card")
   drag(tab, [(0, 1)])
   tab.reload()
   expect ink(tab) == "0,0 1,0 0,1 2,1"
-  tab.click("Pictures")
-  tab.click("Open {odd_name}")
+  pick(tab, "Open {odd_name}")
   expect ink(tab) == "14,0" and tab.value("Picture's name") == odd_name
 }
 
@@ -39,7 +40,7 @@ test "a change goes to its own picture, even if another tab has just started one
   tab = open_with("##. ..#")
   var theirs = Shelf("Test card", design_of("##. ..#"))
   theirs.add("Theirs", design_of("#. ##"))
-  tab.store(:unsent, "shelf", json.encode(theirs), is_heard: false)
+  store_text(tab, json.encode(theirs), is_heard: false)
   tab.press("i")
 
   var expected = Shelf("Test card", design_of("..# ##."))
@@ -52,9 +53,9 @@ test "resizing never carries one picture over to another that a second tab has s
   tab = open_with("##. ..#")
   var theirs = Shelf("Test card", design_of("##. ..#"))
   theirs.add("Theirs", design_of("#. ##"))
-  tab.store(:unsent, "shelf", json.encode(theirs), is_heard: false)
-  tab.type("Width", "5")
-  tab.type("Height", "4")
+  store_text(tab, json.encode(theirs), is_heard: false)
+  set_width(tab, 5)
+  set_height(tab, 4)
   expect saved_picture(tab) == picture_of(".. #. ## ..")
 }
 
@@ -83,8 +84,7 @@ test "saved text that can't be read is reported, and the page still works" {
     `{"entries":[{"id":0,"name":"","rows":["#","##"]}],"next_id":1}`,
     `{"entries":[{"id":0,"name":"","rows":["#.","##"]}],"next_`,
   )
-  tab.store(:unsent, "shelf", text)
-  tab.reload()
+  reload_with(tab, text)
   expect tab.has_text(role(:alert), "couldn't be read") and verdict(tab) == "16 cells undecided"
 
   // The fresh start doesn't destroy it.

@@ -3,8 +3,8 @@ import random
 import test_tabs { BrowserTab, open_tab, role, wait }
 
 import ../helpers {
-  choose_tool, count_filled, drag, ink, open_with, own_names, pick, saved_design, saved_picture,
-  saved_text,
+  count_filled, delete, drag, ink, open_with, own_names, pick, reload_with, run_from_menu,
+  saved_design, saved_picture, saved_text, set_width, store_text,
 }
 import ../rules/design { Design }
 import ../rules/picture { Picture }
@@ -25,7 +25,7 @@ test "Clear can be undone after a reload" {
   tab = open_tab("/")
   pick(tab, "Start from Night owl")
   owl = ink(tab)
-  choose_tool(tab, "Clear")
+  run_from_menu(tab, "Clear")
   tab.reload()
   expect ink(tab) == ""
   tab.click("Undo")
@@ -36,7 +36,7 @@ test "each picture keeps its own steps while another is open" {
   set_time_limit(120s)
   tab = open_tab("/")
   pick(tab, "Start from Spare key")
-  tab.type(role(:field, "Width"), "5")
+  set_width(tab, 5)
   expect count_filled(tab) == 5
   pick(tab, "Start from With love")
   heart = ink(tab)
@@ -92,7 +92,7 @@ test "renaming a picture or deleting another, in either tab, takes no step from 
 
   other = if each(false, true) { open_tab("/") } else { tab }
   other.type("Picture's name", "Dot")
-  for label in ["Pictures", "Delete Untitled", "Delete", "Close"] { other.click(label) }
+  delete(other, "Untitled")
   wait(1s)
   expect own_names(tab) == ["Dot"]
   tab.click("Redo")
@@ -106,8 +106,8 @@ test "a rename keeps the steps that its tab hasn't heard of" {
   before = saved_text(tab)
   press_times(tab, "d", 2)
   after = saved_text(tab)
-  tab.store(:unsent, "shelf", before)
-  tab.store(:unsent, "shelf", after, is_heard: false)
+  store_text(tab, before)
+  store_text(tab, after, is_heard: false)
   tab.type("Picture's name", "Dot")
   tab.click("Undo")
   expect ink(tab) == "1,0" and tab.value("Picture's name") == "Dot"
@@ -116,7 +116,7 @@ test "a rename keeps the steps that its tab hasn't heard of" {
 test "a rename that's only heard of at the next change takes no steps either" {
   tab = open_with_dot()
   press_times(tab, "d", 23)
-  tab.store(:unsent, "shelf", saved_text(tab).replace("Test card", "Dot"), is_heard: false)
+  store_text(tab, saved_text(tab).replace("Test card", "Dot"), is_heard: false)
   tab.press("d")
   press_times(tab, "ctrl+z", 24)
   expect ink(tab) == "0,0"
@@ -126,7 +126,7 @@ test "deleting a picture leaves none of its steps in the browser" {
   tab = open_tab("/")
   tab.press("i")
   expect saved_text(tab).contains(packed(Design(samples.teacup)))
-  for label in ["Pictures", "Delete Time for tea", "Delete"] { tab.click(label) }
+  delete(tab, "Time for tea")
   expect not saved_text(tab).contains(packed(Design(samples.teacup)))
   expect tab.stored_keys(:unsent) == ["shelf"]
 }
@@ -134,11 +134,10 @@ test "deleting a picture leaves none of its steps in the browser" {
 test "two pictures with the same id and the same cells still have their own steps" {
   tab = open_tab("/")
   teacup = ink(tab)
-  choose_tool(tab, "Clear")
+  run_from_menu(tab, "Clear")
   pick(tab, "Start from Night owl")
-  choose_tool(tab, "Clear")
-  tab.store(:unsent, "shelf", saved_text(tab).replace(`"id":1`, `"id":0`))
-  tab.reload()
+  run_from_menu(tab, "Clear")
+  reload_with(tab, saved_text(tab).replace(`"id":1`, `"id":0`))
   tab.click("Undo")
   expect count_filled(tab) == 120
   pick(tab, "Open Time for tea")
@@ -151,8 +150,7 @@ test "a damaged step costs neither the picture nor its other steps" {
   tab.press("d")
   second_step = `"` + packed(saved_design(tab)) + `"`
   tab.press("d")
-  tab.store(:unsent, "shelf", saved_text(tab).replace(second_step, each(`"junk"`, "7")))
-  tab.reload()
+  reload_with(tab, saved_text(tab).replace(second_step, each(`"junk"`, "7")))
   expect ink(tab) == "2,0" and not tab.is_visible(role(:alert))
   tab.click("Undo")
   expect ink(tab) == "0,0" and tab.is_disabled("Undo")
@@ -163,9 +161,8 @@ type Act = move_right | move_down | undo | reload | swap_pictures
 test "in two tabs, Undo retraces the states of whichever picture is open" {
   set_time_limit(120s)
   first = open_tab("/")
-  first.store(
-    :unsent,
-    "shelf",
+  store_text(
+    first,
     `{"next_id":2,"entries":[{"id":0,"name":"0","rows":["#..","..."]},`
       + `{"id":1,"name":"1","rows":["#..","..."]}]}`,
   )

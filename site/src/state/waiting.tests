@@ -3,7 +3,9 @@ import json
 import random
 import test_tabs { BrowserTab, open_tab, wait }
 
-import ../helpers { drag, full_warning, ink, open_with, own_names, pick, saved_shelf }
+import ../helpers {
+  delete, drag, full_warning, ink, open_shelf, open_with, own_names, pick, saved_shelf, store_text,
+}
 import ../rules/helpers as rule_helpers { design_of }
 import ../rules/shelf { Shelf, blank_design }
 
@@ -22,7 +24,7 @@ test "two tabs end up with just the pictures that they were last left with" {
   var shelf = Shelf("A", design_of("#.. ..."))
   for name in ["B", "C"] { shelf.add(name, design_of("#.. ...")) }
   first = open_tab("/")
-  first.store(:unsent, "shelf", json.encode(shelf))
+  store_text(first, json.encode(shelf))
   tabs = [first, open_tab("/")]
 
   var owed: List<Text> = ["A", "B", "C"]
@@ -43,7 +45,7 @@ test "two tabs end up with just the pictures that they were last left with" {
       }
       :delete => {
         if names.size == 1 { continue }
-        for label in ["Pictures", "Delete {other}", "Delete", "Close"] { tab.click(label) }
+        delete(tab, other)
         owed.retain(name => name != other)
       }
     }
@@ -100,11 +102,7 @@ test "if another tab has changed or deleted a picture that's waiting, it's saved
   for _ in 0..22 { first.press_in("Your picture", "d") }
   first.set_storage_full(false)
   is_deleted = each(false, true)
-  if is_deleted {
-    for label in ["Pictures", "Delete Test card", "Delete", "Close"] { second.click(label) }
-  } else {
-    second.press_in("Your picture", "s")
-  }
+  if is_deleted { delete(second, "Test card") } else { second.press_in("Your picture", "s") }
 
   wait(1s)
   drag(first, [(2, 1)])
@@ -120,11 +118,10 @@ test "a deletion that's waiting is dropped if another tab has changed that pictu
   set_time_limit(120s)
   var shelf = Shelf("Bee", design_of("##. ..."))
   shelf.add("Ant", design_of("#.. ..."))
-  first = open_tab("/")
-  first.store(:unsent, "shelf", json.encode(shelf))
-  second = open_tab("/")
+  (first, second) = (open_shelf(shelf), open_tab("/"))
   first.set_storage_full(true)
-  for label in ["New", "Pictures", "Delete Bee", "Delete", "Close"] { first.click(label) }
+  first.click("New")
+  delete(first, "Bee")
   expect first.is_visible(full_warning)
 
   first.set_storage_full(false)

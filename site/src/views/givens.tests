@@ -1,8 +1,8 @@
-import test_tabs { BrowserTab, becomes_true, css, open_tab, role, wait }
+import test_tabs { BrowserTab, becomes_true, css, open_tab, wait }
 
 import ../helpers {
-  cells_in, choose_tool, column_clues, drag, given_teacup, givens_on, ink, open_design, open_with,
-  point_at, row_clues, saved_picture, verdict,
+  cells_in, column_clues, drag, given_teacup, givens_on, ink, open_design, open_with, point_at,
+  row_clues, run_from_menu, saved_picture, set_width, verdict,
 }
 import ../rules/helpers as rule_helpers { design_of, picture_of }
 
@@ -40,12 +40,12 @@ test "a given shows its cell as it's now painted, and moves with it" {
   drag(tab, [(4, 0)])
   expect givens_on(tab) == ("", "4,0 7,0") and tab.is_visible("4 rounds of reasoning")
   tab.click("Undo")
-  choose_tool(tab, "Invert")
+  run_from_menu(tab, "Invert")
   expect givens_on(tab) == ("7,0", "4,0") and verdict(tab) == "4 cells undecided"
   tab.click("Undo")
-  choose_tool(tab, "Move up")
+  run_from_menu(tab, "Move up")
   expect givens_on(tab) == ("4,14", "7,14")
-  choose_tool(tab, "Clear")
+  run_from_menu(tab, "Clear")
   expect count_said(tab) == "No givens"
 }
 
@@ -62,9 +62,9 @@ test "a suggestion or the bucket leaves a cell given" {
 test "cropped givens come back, and so do removed ones, even after a reload" {
   tab = open_design(given_teacup())
   before = painted(tab)
-  tab.type(role(:field, "Width"), "5")
+  set_width(tab, 5)
   expect givens_on(tab) == ("", "2,0") and tab.is_visible("2 rounds of reasoning")
-  tab.type(role(:field, "Width"), "15")
+  set_width(tab, 15)
   expect givens_on(tab) == ("4,0", "7,0")
   tab.click("Remove givens")
   expect verdict(tab) == "16 cells undecided" and painted(tab) == before

@@ -1,6 +1,6 @@
 import test_tabs { BrowserTab, css, open_tab }
 
-import ../helpers { drag, verdict }
+import ../helpers { drag, pick, verdict }
 
 with test_tabs
 
@@ -15,8 +15,7 @@ test "a new picture keeps the old one, and has a history of its own" {
   expect own_tiles(tab) == ["Untitled 15 × 15 Blank", "Time for tea 15 × 15 8 undecided"]
   tab.click("Close")
   drag(tab, [(0, 0)])
-  tab.click("Pictures")
-  tab.click("Open Time for tea")
+  pick(tab, "Open Time for tea")
   expect verdict(tab) == "8 cells undecided"
   tab.click("Undo")
   expect verdict(tab) == "16 cells undecided" and tab.is_disabled("Undo")

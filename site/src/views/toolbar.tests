@@ -1,7 +1,8 @@
-import test_tabs { css, open_tab, role }
+import test_tabs { css, open_tab }
 
 import ../helpers {
-  choose_tool, column_clues, drag, ink, open_with, row_clues, saved_picture, start_blank, verdict,
+  column_clues, drag, ink, open_with, row_clues, run_from_menu, saved_picture, set_height,
+  set_width, start_blank, verdict,
 }
 import ../rules/edits { resized }
 import ../rules/model { speckled }
@@ -14,7 +15,7 @@ test "a cleared picture isn't called ready" {
   start_blank(tab, 3, 2)
   expect row_clues(tab) == "0 | 0" and column_clues(tab) == "0 | 0 | 0"
   expect verdict(tab) == "Nothing painted yet"
-  choose_tool(tab, "Invert")
+  run_from_menu(tab, "Invert")
   expect row_clues(tab) == "3 | 3" and verdict(tab) == "Ready to print"
   expect tab.texts(css(".verdict .difficulty")) == ["★☆☆☆ Gentle"]
   expect tab.is_visible("1 round of reasoning")
@@ -23,7 +24,7 @@ test "a cleared picture isn't called ready" {
 test "Undo brings back what a smaller size cropped" {
   tab = open_tab("/")
   before = ink(tab)
-  tab.type("Height", "3")
+  set_height(tab, 3)
   expect row_clues(tab) == "1 11 | 1 9 2 | 1 9 1"
   tab.click("Undo")
   expect ink(tab) == before and tab.value("Height") == "15"
@@ -32,8 +33,8 @@ test "Undo brings back what a smaller size cropped" {
 // The browser picks an option at each key, so typing "19" chooses 10 on the way.
 test "typing a width of 19 crops one column from a picture that's 20 wide" {
   tab = open_with("#################### ##................##")
-  tab.type(role(:field, "Width"), "10")
-  tab.type(role(:field, "Width"), "19")
+  set_width(tab, 10)
+  set_width(tab, 19)
   expect row_clues(tab) == "19 | 1 2"
 }
 
@@ -61,8 +62,8 @@ test "a size gives the same picture, whichever sizes were passed on the way" (
     }
 
     if step is :width(_) | :height(_) {
-      tab.type(role(:field, "Width"), "{width}")
-      tab.type(role(:field, "Height"), "{height}")
+      set_width(tab, width)
+      set_height(tab, height)
       expect to_text(saved_picture(tab)) == to_text(resized(before_resizing, width, height))
     } else if step == :start_another or saved_picture(tab) != before_step {
       before_resizing = saved_picture(tab)
@@ -77,7 +78,7 @@ test "the picture moves the way that each tool says" {
   for (tool, cell) in [
     ("Move right", "1,0"), ("Move down", "1,1"), ("Move left", "0,1"), ("Move up", "0,0"),
   ] {
-    choose_tool(tab, tool)
+    run_from_menu(tab, tool)
     expect ink(tab) == cell
   }
 }

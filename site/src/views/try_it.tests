@@ -1,8 +1,8 @@
-import test_tabs { BrowserTab, css, open_blank_tab, open_tab, role, wait }
+import test_tabs { BrowserTab, css, open_blank_tab, open_tab, wait }
 
 import ../helpers {
   cells_in, count_filled, drag, given_teacup, givens_on, ink, open_design, open_with, pick,
-  point_at, row_clues, saved_picture,
+  point_at, row_clues, saved_picture, set_width,
 }
 import ../rules/drawing { middle }
 import ../rules/helpers as rule_helpers { design_of }
@@ -47,7 +47,7 @@ test "an attempt leaves the picture alone, and lasts until that changes" {
   tab.click("Try it")
   expect ink(tab) == "2,1"
   tab.click("Paint")
-  tab.type("Width", "5")
+  set_width(tab, 5)
   tab.click("Try it")
   expect tab.is_disabled("Undo")
   drag(tab, [(4, 0)])
@@ -170,8 +170,8 @@ test "the cursor reads out her own marks and the givens, even as another tab res
   expect tab.texts(cursor) == ["row 1, column 3, not filled, given"]
 
   other = open_tab("/")
-  for (width, said) in [("7", "column 3, filled, given"), ("2", "column 2, not filled")] {
-    other.type(role(:field, "Width"), width)
+  for (width, said) in [(7, "column 3, filled, given"), (2, "column 2, not filled")] {
+    set_width(other, width)
     wait(1s)
     expect tab.texts(cursor) == ["row 1, {said}"] and own_marks(tab) == ("", "")
   }

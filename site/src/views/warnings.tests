@@ -1,6 +1,6 @@
-import test_tabs { css, open_tab, role }
+import test_tabs { open_tab, role }
 
-import ../helpers { drag, ink, open_with, own_names }
+import ../helpers { delete, drag, ink, open_text, open_with, own_names, store_text }
 
 with test_tabs
 
@@ -14,16 +14,12 @@ const warning = "1 picture couldn't be read. The others saved in this browser ar
 
 test "one damaged picture doesn't hide the rest, and the old text is kept" {
   set_time_limit(120s)
-  tab = open_tab("/")
-  tab.store(:unsent, "shelf", damaged)
-  tab.reload()
+  tab = open_text(damaged)
   expect own_names(tab) == ["A", "C", "D"] and tab.texts(role(:alert)) == [warning]
   drag(tab, [(2, 1)])
   expect tab.texts(role(:alert)) == [warning]
-  tab.click("Pictures")
-  tab.click("Delete D")
-  tab.click("Delete")
-  expect tab.texts(css(".own .name")) == ["A", "C"]
+  delete(tab, "D")
+  expect own_names(tab) == ["A", "C"]
   tab.reload()
   expect own_names(tab) == ["A", "C"] and ink(tab) == "0,0 2,1"
   expect tab.stored(:unsent, "shelf.unread") == damaged
@@ -38,9 +34,7 @@ test "a warning stays until it's dismissed, and then stays away" {
     ),
     ("junk", "The pictures saved in this browser couldn't be read, so this is a fresh start."),
   )
-  tab = open_tab("/")
-  tab.store(:unsent, "shelf", text)
-  tab.reload()
+  tab = open_text(text)
   if each(false, true) { tab.press("i") }
   tab.reload()
   expect tab.texts(role(:alert)) == [expected]
@@ -51,18 +45,14 @@ test "a warning stays until it's dismissed, and then stays away" {
 }
 
 test "a wrong next id loses no picture, and needs no warning" {
-  tab = open_tab("/")
-  tab.store(:unsent, "shelf", `{"entries":[{"id":0,"name":"A","rows":["#.","##"]}],"next_id":0}`)
-  tab.reload()
+  tab = open_text(`{"entries":[{"id":0,"name":"A","rows":["#.","##"]}],"next_id":0}`)
   tab.click("New")
   expect own_names(tab) == ["Untitled", "A"] and not tab.is_visible(role(:alert))
 }
 
 test "a picture whose givens are damaged opens without them, and the old text is kept" {
   text = `{"entries":[{"id":0,"name":"A","rows":["#.","##"],"givens":["##"]}],"next_id":1}`
-  tab = open_tab("/")
-  tab.store(:unsent, "shelf", text)
-  tab.reload()
+  tab = open_text(text)
   expect ink(tab) == "0,0 0,1 1,1" and tab.is_visible("No givens")
   tab.click("New")
   expect own_names(tab) == ["Untitled", "A"] and not tab.is_visible(role(:alert))
@@ -72,7 +62,7 @@ test "a picture whose givens are damaged opens without them, and the old text is
 test "a page that's open when the text is damaged keeps the pictures that it has" {
   tab = open_tab("/")
   tab.type("Picture's name", "Mine")
-  tab.store(:unsent, "shelf", damaged, is_heard: each(true, false))
+  store_text(tab, damaged, is_heard: each(true, false))
   tab.click("New")
   tab.reload()
   expect own_names(tab) == ["Untitled", "Mine"] and tab.stored(:unsent, "shelf.unread") == damaged
@@ -80,7 +70,7 @@ test "a page that's open when the text is damaged keeps the pictures that it has
 
 test "clearing the browser's data isn't undone by a page that's open" {
   tab = open_with("#. ##")
-  tab.store(:unsent, "shelf", none)
+  store_text(tab, none)
   tab.click("New")
   expect own_names(tab) == ["Untitled", "Time for tea"] and not tab.is_visible(role(:alert))
 }
