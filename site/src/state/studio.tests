@@ -2,8 +2,8 @@ import json
 import test_tabs { open_tab, role, wait }
 
 import ../helpers {
-  drag, ink, open_with, pick, point_at, reload_with, row_clues, saved_picture, set_height,
-  set_width, store_text, verdict,
+  drag, ink, open_with, pick, point_at, reload_with, row_clues, saved_picture, saved_text,
+  set_height, set_width, store_text, verdict,
 }
 import ../rules/helpers as rule_helpers { design_of, picture_of }
 import ../rules/shelf { Entry }
@@ -46,7 +46,7 @@ test "a change goes to its own picture, even if another tab has just started one
   var expected = Shelf("Test card", design_of("..# ##."))
   expected.update(Entry { ..expected.entries[0], steps: [packed(design_of("##. ..#"))] })
   expected.add("Theirs", design_of("#. ##"))
-  expect tab.stored(:unsent, "shelf") == json.encode(expected)
+  expect saved_text(tab) == json.encode(expected)
 }
 
 test "resizing never carries one picture over to another that a second tab has started" {

@@ -3,15 +3,13 @@ import random
 import test_tabs { BrowserTab, css }
 
 import ../helpers { ink, open_with, point_at }
-import ../rules/drawing { middle }
 import ../rules/grid { Cell, Grid }
 import ../rules/picture { blank }
+import ./hands { Hand, lift, on_cell, press, slide }
 
 with test_tabs
 
 const side = 9
-
-type Hand = mouse | finger | keys
 
 table Step | key: Str | x: Int | y: Int {
   left     | "left"   | -1     | 0
@@ -20,32 +18,8 @@ table Step | key: Str | x: Int | y: Int {
   down     | "down"   | 0      | 1
 }
 
-// The keys start from wherever the cursor is.
-fn press(tab: BrowserTab, hand: Hand, cell: Cell) {
-  match hand {
-    :mouse => {
-      point_at(tab, cell.x, cell.y)
-      tab.pointer_down()
-    }
-    :finger => tab.finger_down(css(".surface"), F64(middle(cell.x)), F64(middle(cell.y)))
-    :keys => tab.key_down("space")
-  }
-}
-
 fn move(tab: BrowserTab, hand: Hand, step: Step, to: Cell) {
-  match hand {
-    :mouse => point_at(tab, to.x, to.y)
-    :finger => tab.finger_move(css(".surface"), F64(middle(to.x)), F64(middle(to.y)))
-    :keys => tab.press(step.key)
-  }
-}
-
-fn lift(tab: BrowserTab, hand: Hand) {
-  match hand {
-    :mouse => tab.pointer_up()
-    :finger => tab.finger_up()
-    :keys => tab.key_up("space")
-  }
+  if hand == :keys { tab.press(step.key) } else { slide(tab, hand, on_cell(to.x, to.y)) }
 }
 
 test "whatever another hand does meanwhile, a stroke marks just its own cells" {
@@ -60,12 +34,12 @@ test "whatever another hand does meanwhile, a stroke marks just its own cells" {
   var cell = Cell { x: 3, y: 4 }, passed: List<Cell> = [cell]
   point_at(tab, cell.x, cell.y)
   tab.focus(css(".surface"))
-  press(tab, owner, cell)
+  press(tab, owner, on_cell(cell.x, cell.y))
   for turn in 0..8 {
     other = Hand.all.filter(hand => hand != owner)[turn % 2]
     stray = Cell { x: dice.below(side), y: dice.below(side) }
     is_pressed = other == :finger or dice.below(2) == 0
-    if is_pressed { press(tab, other, stray) }
+    if is_pressed { press(tab, other, on_cell(stray.x, stray.y)) }
     move(tab, other, Step.all[dice.below(4)], stray)
     if is_pressed { lift(tab, other) }
 
@@ -86,7 +60,7 @@ test "whatever another hand does meanwhile, a stroke marks just its own cells" {
 test "a stroke that goes on after a spell with the bucket cuts no corner" {
   set_time_limit(120s)
   tab = open_with("..... ".repeat(5))
-  press(tab, :mouse, Cell { x: 0, y: 0 })
+  press(tab, :mouse, on_cell(0, 0))
   tab.press("b")
   for (x, y) in [(4, 0), (4, 3)] { point_at(tab, x, y) }
   tab.press("p")

@@ -2,25 +2,15 @@ import test_tabs { BrowserTab, css, open_tab, wait }
 
 import ../helpers { cells_in, ink, open_with, point_at, saved_picture }
 import ../rules/picture { to_text }
+import ./hands { Hand, Spot, lift, press }
 
 with test_tabs
 
-type Device = mouse | finger
-
 // The point is measured from the window's corner.
-fn press_at(tab: BrowserTab, target: Str, device: Device, x: F64, y: F64) {
+fn dab(tab: BrowserTab, hand: Hand, target: Str, x: F64, y: F64) {
   box = tab.bounding_box(target)
-  match device {
-    :mouse => {
-      tab.point_at(target, x - box.x, y - box.y)
-      tab.pointer_down()
-      tab.pointer_up()
-    }
-    :finger => {
-      tab.finger_down(target, x - box.x, y - box.y)
-      tab.finger_up()
-    }
-  }
+  press(tab, hand, Spot { target, x: x - box.x, y: y - box.y })
+  lift(tab, hand)
 }
 
 fn point_over_grid(tab: BrowserTab, control: Str) -> (F64, F64) {
@@ -37,32 +27,32 @@ test "a double click or tap on what covers the grid paints nothing, but a later 
     (4, "More tools", "Invert"),
     (4, "More tools", "Clear"),
   )
-  device = each(Device.mouse, Device.finger)
+  hand = each(Hand.mouse, Hand.finger)
   tab = open_with("############### ".repeat(height))
   tab.click(opener)
   wait(1s)
   (x, y) = point_over_grid(tab, control)
-  press_at(tab, control, device, x, y)
+  dab(tab, hand, control, x, y)
   chosen = to_text(saved_picture(tab))
 
   // A hand never comes down in quite the same place.
   wait(200ms)
-  press_at(tab, css(".paper"), device, x + if device == :finger { 10.0 } else { 1.0 }, y)
+  dab(tab, hand, css(".paper"), x + if hand == :finger { 10.0 } else { 1.0 }, y)
   expect to_text(saved_picture(tab)) == chosen
 
   wait(1s)
-  press_at(tab, css(".paper"), device, x, y)
+  dab(tab, hand, css(".paper"), x, y)
   expect to_text(saved_picture(tab)) != chosen
 }
 
 test "quick presses on the grid itself all paint" {
   set_time_limit(120s)
-  device = each(Device.mouse, Device.finger)
+  hand = each(Hand.mouse, Hand.finger)
   tab = open_with((".".repeat(25) + " ").repeat(25))
   cells = tab.bounding_box(css(".surface .bare"))
   side = cells.width / 25.0
   for x in 0..3 {
-    press_at(tab, css(".paper"), device, cells.x + (F64(x) + 0.5) * side, cells.y + side / 2.0)
+    dab(tab, hand, css(".paper"), cells.x + (F64(x) + 0.5) * side, cells.y + side / 2.0)
     wait(200ms)
   }
 

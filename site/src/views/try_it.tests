@@ -2,10 +2,10 @@ import test_tabs { BrowserTab, css, open_blank_tab, open_tab, wait }
 
 import ../helpers {
   cells_in, count_filled, drag, given_teacup, givens_on, ink, open_design, open_with, pick,
-  point_at, row_clues, saved_picture, set_width,
+  row_clues, saved_picture, set_width,
 }
-import ../rules/drawing { middle }
 import ../rules/helpers as rule_helpers { design_of }
+import ./hands { Hand, lift, on_cell, press, slide }
 
 with test_tabs
 
@@ -103,9 +103,10 @@ test "changing the givens ends a try" {
 
 test "at the foot of the page, the grid stays put under the stroke that solves the puzzle" {
   set_time_limit(120s)
-  (width, height, is_touch) = each((360, 640, true), (390, 664, true), (800, 600, false))
+  (width, height, hand) =
+    each((360, 640, Hand.finger), (390, 664, Hand.finger), (800, 600, Hand.mouse))
   tab = open_blank_tab()
-  if is_touch { tab.add_touch_screen() }
+  if hand == :finger { tab.add_touch_screen() }
   tab.visit("/")
   pick(tab, "Start from Spare key")
   key = saved_picture(tab)
@@ -119,25 +120,14 @@ test "at the foot of the page, the grid stays put under the stroke that solves t
   tab.scroll_by(css("html"), 0, 2000)
   wait(1s)
   before = tab.bounding_box(css(".surface"))
-  if is_touch {
-    tab.finger_down(css(".surface"), 250.0, 50.0)
-  } else {
-    point_at(tab, 12, 2)
-    tab.pointer_down()
-  }
-
+  press(tab, hand, on_cell(12, 2))
   for x in [13, 14] {
-    if is_touch {
-      tab.finger_move(css(".surface"), F64(middle(x)), 50.0)
-    } else {
-      point_at(tab, x, 2)
-    }
-
+    slide(tab, hand, on_cell(x, 2))
     wait(100ms)
     expect tab.bounding_box(css(".surface")) == before
   }
 
-  if is_touch { tab.finger_up() } else { tab.pointer_up() }
+  lift(tab, hand)
   expect progress(tab) == "Solved!" and count_filled(tab) == 31
   expect tab.bounding_box(css(".surface")) == before
 }
