@@ -1,9 +1,9 @@
 import json
-import test_tabs { open_tab, role, wait }
+import test_tabs { open_tab, wait }
 
 import ../helpers {
-  drag, ink, open_with, pick, point_at, reload_with, row_clues, saved_picture, saved_text,
-  set_height, set_width, store_text, verdict,
+  drag, ink, open_with, pick, point_at, row_clues, saved_picture, saved_text, set_height, set_width,
+  store_text, verdict,
 }
 import ../rules/helpers as rule_helpers { design_of, picture_of }
 import ../rules/shelf { Entry }
@@ -74,20 +74,4 @@ test "an unfinished stroke doesn't erase what another tab painted, and Undo does
   expect row_clues(first).starts_with("2 1 |")
   first.click("Undo")
   expect row_clues(first).starts_with("1 1 |") and first.is_disabled("Undo")
-}
-
-test "saved text that can't be read is reported, and the page still works" {
-  tab = open_tab("/")
-  expect not tab.is_visible(role(:alert))
-  text = each(
-    `{"entries":[],"next_id":1}`,
-    `{"entries":[{"id":0,"name":"","rows":["#","##"]}],"next_id":1}`,
-    `{"entries":[{"id":0,"name":"","rows":["#.","##"]}],"next_`,
-  )
-  reload_with(tab, text)
-  expect tab.has_text(role(:alert), "couldn't be read") and verdict(tab) == "16 cells undecided"
-
-  // The fresh start doesn't destroy it.
-  tab.click("New")
-  expect tab.stored(:unsent, "shelf.unread") == text
 }

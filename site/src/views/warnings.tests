@@ -1,6 +1,8 @@
 import test_tabs { open_tab, role }
 
-import ../helpers { delete, drag, ink, open_text, open_with, own_names, store_text }
+import ../helpers {
+  delete, drag, ink, open_text, open_with, own_names, reload_with, store_text, verdict,
+}
 
 with test_tabs
 
@@ -73,4 +75,20 @@ test "clearing the browser's data isn't undone by a page that's open" {
   store_text(tab, none)
   tab.click("New")
   expect own_names(tab) == ["Untitled", "Time for tea"] and not tab.is_visible(role(:alert))
+}
+
+test "saved text that can't be read is reported, and the page still works" {
+  tab = open_tab("/")
+  expect not tab.is_visible(role(:alert))
+  text = each(
+    `{"entries":[],"next_id":1}`,
+    `{"entries":[{"id":0,"name":"","rows":["#","##"]}],"next_id":1}`,
+    `{"entries":[{"id":0,"name":"","rows":["#.","##"]}],"next_`,
+  )
+  reload_with(tab, text)
+  expect tab.has_text(role(:alert), "couldn't be read") and verdict(tab) == "16 cells undecided"
+
+  // The fresh start doesn't destroy it.
+  tab.click("New")
+  expect tab.stored(:unsent, "shelf.unread") == text
 }
