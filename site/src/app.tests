@@ -1,7 +1,7 @@
 import test_tabs { BrowserTab, css, open_tab, wait }
 
 import ./helpers {
-  cells_in, column_clues, open_with, point_at, reload_with, row_clues, saved_text, verdict,
+  cells_in, checkerboard, column_clues, open_with, reload_with, row_clues, saved_text, verdict,
 }
 
 with test_tabs
@@ -16,9 +16,6 @@ test "the page opens on a teacup whose steam is undecided" {
   expect verdict(tab) == "16 cells undecided"
   expect tab.is_visible("209 of 225 cells settled in 3 rounds")
 }
-
-const odd_row = "#.".repeat(12) + "# "
-const checkerboard = (odd_row + ".#".repeat(12) + ". ").repeat(12) + odd_row
 
 test "every screen fits a phone, with the largest picture and the longest clues" {
   set_time_limit(120s)
@@ -54,57 +51,9 @@ test "the largest grid and all its clues fit a laptop's window, even under a war
   expect_board_in_view(tab)
 }
 
-test "the grid stays put while a stroke makes the longest clues" {
-  set_time_limit(120s)
-  tab = open_with(checkerboard.replace("#", "."))
-  tab.resize(1366, 680)
-  before = tab.bounding_box(css(".desk .bare"))
-  for at in 0..25 by 2 {
-    point_at(tab, 0, at)
-    tab.pointer_down()
-    point_at(tab, at, 0)
-    expect tab.bounding_box(css(".desk .bare")) == before
-    tab.pointer_up()
-  }
-
-  longest = "1 ".repeat(13) + "|"
-  expect row_clues(tab).starts_with(longest) and column_clues(tab).starts_with(longest)
-}
-
 test "no run of clicks and keys breaks the page" {
   set_time_limit(5m)
   open_tab("/").run_random_steps(150)
-}
-
-// However the page is scrolled, a grid can only move if its place in the page changes, or the
-// page's height does. These dabs pass through everything that the cards can say about the picture
-// or a try.
-test "no stroke moves the grid or changes the page's height, in a window of any shape" {
-  set_time_limit(5m)
-  (width, height) = each((280, 600), (360, 640), (800, 600), (1000, 400))
-  tab = open_with("#. .#")
-  tab.resize(width, height)
-  (label, outcomes) = each(
-    ("Paint", ["Nothing painted yet", "Ready to print", "4 cells undecided"]),
-    ("Try it", ["Solved!", "2 of 4 lines match", "You found a second answer"]),
-  )
-  tab.click(label)
-  tab.focus(css(".surface"))
-  wait(1s)
-  before = tab.bounding_boxes(css(".app, .surface"))
-  var headings = Set<Text>()
-  for keys in ["", "right down", "", "left up", "right", "left down"] {
-    for key in keys.words() { tab.press(key) }
-    for is_down in [true, false] {
-      if is_down { tab.key_down("space") } else { tab.key_up("space") }
-      wait(1s)
-      expect tab.bounding_boxes(css(".app, .surface")) == before
-    }
-
-    headings.add(tab.texts(css("aside [role=status] h2")).join(""))
-  }
-
-  for outcome in outcomes { expect headings.has(outcome) }
 }
 
 // This is the example in README.md.

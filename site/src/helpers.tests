@@ -11,6 +11,10 @@ import ./rules/shelf { Shelf }
 
 pub const full_warning = "Your changes couldn't be saved on this device."
 
+// The largest picture, with the longest clues.
+const odd_row = "#.".repeat(12) + "# "
+pub const checkerboard = (odd_row + ".#".repeat(12) + ". ").repeat(12) + odd_row
+
 pub fn given_teacup() -> Design { giving(samples.teacup, [(4, 0), (7, 0)]) }
 
 // Replaces the saved text, as another tab would.
@@ -82,6 +86,9 @@ pub fn column_clues(tab: BrowserTab, board: Str = ".desk") -> Text {
 }
 
 pub fn verdict(tab: BrowserTab) -> Text { tab.texts(css(".verdict h2")).join("") }
+
+// What Try it says of a try.
+pub fn progress(tab: BrowserTab) -> Text { tab.texts(css(".attempt-progress h2")).join("") }
 
 pub fn point_at(tab: BrowserTab, x: Int, y: Int) {
   tab.point_at(css(".surface"), F64(middle(x)), F64(middle(y)))

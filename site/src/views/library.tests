@@ -39,14 +39,6 @@ test "each sample shows its grade" {
   expect tab.is_visible("5 rounds of reasoning") and tab.value("Width") == "20"
 }
 
-test "a double click on a sample doesn't paint on it" {
-  tab = open_tab("/")
-  tab.click("Pictures")
-  tab.double_click("Start from Night owl")
-  expect tab.value("Picture's name") == "Night owl"
-  expect tab.is_disabled("Undo")
-}
-
 test "the picture that's deleted is the one that was asked about, whichever is open" {
   tab = open_tab("/")
   for name in ["Bee", "Cow"] {

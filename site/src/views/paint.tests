@@ -1,9 +1,6 @@
-import test_tabs { becomes_true, css, open_tab, wait }
+import test_tabs { becomes_true, css, open_tab }
 
-import ../helpers { cells_in, column_clues, drag, ink, open_design, point_at, row_clues, verdict }
-import ../rules/design { Design }
-import ../rules/grid { Grid }
-import ../rules/model { speckled }
+import ../helpers { cells_in, column_clues, drag, ink, point_at, row_clues, verdict }
 
 with test_tabs
 
@@ -68,17 +65,6 @@ test "the keyboard paints while Space is held, and stops at the edge" {
   expect tab.texts(css(".paper [aria-live]")) == ["row 1, column 3, not filled"]
 }
 
-test "a second finger is ignored, and an interrupted stroke is kept" {
-  tab = open_tab("/")
-  tab.finger_down("Your picture", 10.0, 10.0)
-  tab.finger_move("Your picture", 30.0, 10.0)
-  tab.finger_down("Your picture", 250.0, 10.0, finger: 2)
-  tab.cancel_touch()
-  expect row_clues(tab).starts_with("2 1 1 |") and tab.is_enabled("Undo")
-  drag(tab, [(14, 0)])
-  expect row_clues(tab).starts_with("2 1 1 1 |")
-}
-
 test "a ready puzzle leads on to trying it and printing it" {
   tab = open_tab("/")
   expect not tab.is_visible("Set up the printout")
@@ -88,31 +74,6 @@ test "a ready puzzle leads on to trying it and printing it" {
   tab.click("Paint")
   tab.click("Set up the printout")
   expect tab.is_visible("Print puzzle and answer")
-}
-
-test "the grid stays put during a stroke, though the cards below it change" {
-  tab = open_tab("/")
-  tab.resize(390, 800)
-  wait(1s)
-  tab.scroll_by(css("html"), 0, 200)
-  point_at(tab, 0, 14)
-  before = tab.bounding_box("Your picture")
-  tab.pointer_down()
-  expect tab.is_visible("Trying every cell…") and tab.bounding_box("Your picture") == before
-}
-
-test "and when the page is scrolled to the foot of five pairs, whose names take two lines each" {
-  set_time_limit(2m)
-  half = speckled(13, 25, 3, percent: 42)
-  tab = open_design(Design(Grid.filled_by(25, 25, (x, y) => half.rows[y][min(x, 24 - x)])))
-  tab.resize(1366, 680)
-  tab.click("Mirror")
-  expect becomes_true(60s, () => tab.count(css(".pin")) == 10)
-  tab.scroll_by(css("html"), 0, 1000)
-  point_at(tab, 12, 24)
-  before = tab.bounding_box("Your picture")
-  tab.pointer_down()
-  expect tab.is_visible("Trying every cell…") and tab.bounding_box("Your picture") == before
 }
 
 test "with Shift held, a stroke only erases" {

@@ -1,6 +1,7 @@
+// A board tells a stroke from a pinch, and from the second half of a double click.
 import test_tabs { BrowserTab, css, open_tab, wait }
 
-import ../helpers { cells_in, ink, open_with, point_at, saved_picture }
+import ../helpers { cells_in, ink, open_with, saved_picture }
 import ../rules/picture { to_text }
 import ./hands { Hand, Spot, lift, press }
 
@@ -99,25 +100,10 @@ test "wherever a pinch begins, and with any tool, it leaves the cells and their 
   expect cells_in(tab, drawn).starts_with("0,0 1,0 2,0 3,0 4,0")
 }
 
-test "nudging the mouse adds nothing to a stroke that the keyboard began" {
-  set_time_limit(120s)
-  tool = each("Pen", "Give", "Try it")
-  drawn = if tool == "Give" { ".surface .given-dots" } else { ".surface .ink" }
+test "a double click on a sample doesn't paint on it" {
   tab = open_tab("/")
-  tab.click("New")
-  tab.click(tool)
-  point_at(tab, 11, 11)
-  tab.focus(css(".surface"))
-  for key in ["left", "up"] {
-    for _ in 0..11 { tab.press(key) }
-  }
-
-  tab.key_down("space")
-  tab.press("right")
-  tab.point_at(css(".surface"), 231.0, 230.0)
-  tab.press("right")
-  tab.key_up("space")
-  expect cells_in(tab, drawn) == "0,0 1,0 2,0"
-  tab.click("Undo")
-  expect cells_in(tab, drawn) == "" and tab.is_disabled("Undo")
+  tab.click("Pictures")
+  tab.double_click("Start from Night owl")
+  expect tab.value("Picture's name") == "Night owl"
+  expect tab.is_disabled("Undo")
 }

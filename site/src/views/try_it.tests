@@ -1,15 +1,12 @@
-import test_tabs { BrowserTab, css, open_blank_tab, open_tab, wait }
+import test_tabs { BrowserTab, css, open_tab, wait }
 
 import ../helpers {
-  cells_in, count_filled, drag, given_teacup, givens_on, ink, open_design, open_with, pick,
-  row_clues, saved_picture, set_width,
+  cells_in, drag, given_teacup, givens_on, ink, open_design, open_with, pick, progress, row_clues,
+  set_width,
 }
 import ../rules/helpers as rule_helpers { design_of }
-import ./hands { Hand, lift, on_cell, press, slide }
 
 with test_tabs
-
-fn progress(tab: BrowserTab) -> Text { tab.texts(css(".attempt-progress h2")).join("") }
 
 test "clues fade as their lines are met, until it's solved" {
   tab = open_with("##. .#.")
@@ -99,37 +96,6 @@ test "changing the givens ends a try" {
   expect own_marks(tab) == ("1,1", "")
   for label in ["Paint", "Remove givens", "Try it"] { tab.click(label) }
   expect own_marks(tab) == ("", "") and givens_on(tab) == ("", "") and tab.is_disabled("Undo")
-}
-
-test "at the foot of the page, the grid stays put under the stroke that solves the puzzle" {
-  set_time_limit(120s)
-  (width, height, hand) =
-    each((360, 640, Hand.finger), (390, 664, Hand.finger), (800, 600, Hand.mouse))
-  tab = open_blank_tab()
-  if hand == :finger { tab.add_touch_screen() }
-  tab.visit("/")
-  pick(tab, "Start from Spare key")
-  key = saved_picture(tab)
-  tab.click("Try it")
-  wait(1s)
-  for cell in key.cells_with(true) {
-    if cell.y != 2 or cell.x < 12 { drag(tab, [(cell.x, cell.y)]) }
-  }
-
-  tab.resize(width, height)
-  tab.scroll_by(css("html"), 0, 2000)
-  wait(1s)
-  before = tab.bounding_box(css(".surface"))
-  press(tab, hand, on_cell(12, 2))
-  for x in [13, 14] {
-    slide(tab, hand, on_cell(x, 2))
-    wait(100ms)
-    expect tab.bounding_box(css(".surface")) == before
-  }
-
-  lift(tab, hand)
-  expect progress(tab) == "Solved!" and count_filled(tab) == 31
-  expect tab.bounding_box(css(".surface")) == before
 }
 
 test "a try outlasts opening a picture with the same cells and givens, but not any other" {

@@ -1,16 +1,16 @@
-// What resizing alone has cropped can be brought back.
-import json
+// Resizing crops a picture, and what resizing alone has cropped can be brought back.
 import random
 import test_tabs { BrowserTab, open_tab, role, wait }
 
 import ../helpers {
-  count_filled, drag, givens_on, ink, open_design, open_with, pick, reload_with, saved_design,
-  saved_text, set_height, set_width,
+  count_filled, drag, givens_on, ink, open_design, open_with, pick, reload_with, row_clues,
+  saved_design, saved_picture, saved_text, set_height, set_width,
 }
 import ../rules/design { Design }
+import ../rules/edits { resized }
 import ../rules/grid { Side }
 import ../rules/model { speckled, with_some_givens }
-import ../rules/shelf { Shelf }
+import ../rules/picture { to_text }
 
 with test_tabs
 
@@ -19,6 +19,23 @@ fn open_key() -> BrowserTab {
   pick(tab, "Start from Spare key")
   wait(1s)
   tab
+}
+
+test "Undo brings back what a smaller size cropped" {
+  tab = open_tab("/")
+  before = ink(tab)
+  set_height(tab, 3)
+  expect row_clues(tab) == "1 11 | 1 9 2 | 1 9 1"
+  tab.click("Undo")
+  expect ink(tab) == before and tab.value("Height") == "15"
+}
+
+// The browser picks an option at each key, so typing "19" chooses 10 on the way.
+test "typing a width of 19 crops one column from a picture that's 20 wide" {
+  tab = open_with("#################### ##................##")
+  set_width(tab, 10)
+  set_width(tab, 19)
+  expect row_clues(tab) == "19 | 1 2"
 }
 
 test "cropped cells and givens come back after a reload, or a look at another picture" {
@@ -111,5 +128,38 @@ test "in either tab, a size is cut from the picture as it was last changed, what
     set_height(tab, height)
     expect saved_design(tab) == whole.resized(width, height)
     wait(1s)
+  }
+}
+
+type Step = width(Side) | height(Side) | invert | move | undo | redo | start_another
+type Steps = List<Step> where 6 <= it.size <= 12
+
+test "a size gives the same picture, whichever sizes were passed on the way" (
+  seed: u32,
+  steps: Steps,
+) {
+  set_time_limit(120s)
+  var before_resizing = speckled(12, 12, seed, percent: 80)
+  tab = open_with(to_text(before_resizing).join(" "))
+  for step in steps {
+    before_step = saved_picture(tab)
+    var width = before_step.width, height = before_step.height
+    match step {
+      :width(side) => width = side
+      :height(side) => height = side
+      :invert => tab.press_in("Your picture", "i")
+      :move => tab.press_in("Your picture", "d")
+      :undo => tab.press_in("Your picture", "ctrl+z")
+      :redo => tab.press_in("Your picture", "ctrl+shift+z")
+      :start_another => tab.click("New")
+    }
+
+    if step is :width(_) | :height(_) {
+      set_width(tab, width)
+      set_height(tab, height)
+      expect to_text(saved_picture(tab)) == to_text(resized(before_resizing, width, height))
+    } else if step == :start_another or saved_picture(tab) != before_step {
+      before_resizing = saved_picture(tab)
+    }
   }
 }

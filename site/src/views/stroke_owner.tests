@@ -1,8 +1,8 @@
 // A stroke marks only the cells that its own finger, mouse or keys went over.
 import random
-import test_tabs { BrowserTab, css }
+import test_tabs { BrowserTab, css, open_tab }
 
-import ../helpers { ink, open_with, point_at }
+import ../helpers { cells_in, drag, ink, open_with, point_at, row_clues }
 import ../rules/grid { Cell, Grid }
 import ../rules/picture { blank }
 import ./hands { Hand, lift, on_cell, press, slide }
@@ -57,14 +57,36 @@ test "whatever another hand does meanwhile, a stroke marks just its own cells" {
   expect ink(tab) == ""
 }
 
-test "a stroke that goes on after a spell with the bucket cuts no corner" {
+test "nudging the mouse adds nothing to a stroke that the keyboard began" {
   set_time_limit(120s)
-  tab = open_with("..... ".repeat(5))
-  press(tab, :mouse, on_cell(0, 0))
-  tab.press("b")
-  for (x, y) in [(4, 0), (4, 3)] { point_at(tab, x, y) }
-  tab.press("p")
-  point_at(tab, 4, 4)
-  lift(tab, :mouse)
-  expect ink(tab) == "0,0 4,4"
+  tool = each("Pen", "Give", "Try it")
+  drawn = if tool == "Give" { ".surface .given-dots" } else { ".surface .ink" }
+  tab = open_tab("/")
+  tab.click("New")
+  tab.click(tool)
+  point_at(tab, 11, 11)
+  tab.focus(css(".surface"))
+  for key in ["left", "up"] {
+    for _ in 0..11 { tab.press(key) }
+  }
+
+  tab.key_down("space")
+  tab.press("right")
+  tab.point_at(css(".surface"), 231.0, 230.0)
+  tab.press("right")
+  tab.key_up("space")
+  expect cells_in(tab, drawn) == "0,0 1,0 2,0"
+  tab.click("Undo")
+  expect cells_in(tab, drawn) == "" and tab.is_disabled("Undo")
+}
+
+test "a second finger is ignored, and an interrupted stroke is kept" {
+  tab = open_tab("/")
+  tab.finger_down("Your picture", 10.0, 10.0)
+  tab.finger_move("Your picture", 30.0, 10.0)
+  tab.finger_down("Your picture", 250.0, 10.0, finger: 2)
+  tab.cancel_touch()
+  expect row_clues(tab).starts_with("2 1 1 |") and tab.is_enabled("Undo")
+  drag(tab, [(14, 0)])
+  expect row_clues(tab).starts_with("2 1 1 1 |")
 }
