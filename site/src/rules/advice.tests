@@ -1,9 +1,10 @@
-import ./helpers { design_of, giving, picture_of, snowman }
 import ./grid { Grid }
+import ./helpers { design_of, giving, picture_of, snowman }
 import ./layouts { solve_by_layouts }
-import ./model { RealSide, ShortSide, blotchy, solve_by_trial, speckled, with_some_givens }
 import ./picture { flipped }
+import ./random_pictures { RealSide, ShortSide, blotchy, speckled, with_some_givens }
 import ./samples
+import ./trial { solve_by_trial }
 
 test "every change that helps is suggested, best first" (seed: u32) {
   picture = speckled(4, 3, seed)

@@ -1,6 +1,6 @@
 import ./grid { Side }
 import ./helpers { design_of }
-import ./model { speckled, with_some_givens }
+import ./random_pictures { speckled, with_some_givens }
 import ./shelf { Shelf }
 
 test "any pictures come back from a backup, with their names and givens" (

@@ -1,5 +1,5 @@
 import ./helpers { design_of }
-import ./model { ShortSide, speckled, with_some_givens }
+import ./random_pictures { ShortSide, speckled, with_some_givens }
 import ./stroke { Stroke }
 
 // The change's name, and the design that it leaves.

@@ -1,7 +1,7 @@
 import ./grid { Grid, Side }
 import ./helpers { giving, snowman }
 import ./layouts { solve_by_layouts }
-import ./model { speckled, with_some_givens }
+import ./random_pictures { speckled, with_some_givens }
 import ./samples
 
 // The limits come from the ticket, and not from the table of aims.

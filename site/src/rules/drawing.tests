@@ -1,5 +1,5 @@
 import ./grid { Grid, Side }
-import ./model { speckled }
+import ./random_pictures { speckled }
 
 test "no clue is cut off, even a checkerboard's" (width: Side, height: Side, seed: u32) {
   checkerboard = Grid.filled_by(width, height, (x, y) => (x + y) % 2 == 0)

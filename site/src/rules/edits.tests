@@ -1,5 +1,5 @@
 import ./helpers { picture_of }
-import ./model { speckled }
+import ./random_pictures { speckled }
 
 expect inverted(picture_of("#.. .##")) == picture_of(".## #..")
 expect shifted(picture_of("#.# .#. ..."), 1, 0) == picture_of("##. ..# ...")

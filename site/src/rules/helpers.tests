@@ -1,5 +1,4 @@
 // Tests write a filled cell as "#", a blank one as ".", and an undecided one as "?".
-import ./clue { clue_of }
 import ./design { Design }
 import ./grid { Grid }
 import ./line { Mark }
@@ -13,26 +12,6 @@ table mark_of(letter: u8) -> Mark {
   '#'  => :filled
   '.'  => :blank
   else => :undecided
-}
-
-// A slow, plain model of `line.settle`, which tries every way to finish the line.
-pub fn settle_by_trial(wanted: [Size], marks: [Mark]) -> List<Mark> {
-  fitting = completions(marks).filter(cells => clue_of(cells) == wanted)
-  List.filled_by(marks.size, at => {
-    if fitting.all(cells => cells[at]) { return Mark.filled }
-    if fitting.any(cells => cells[at]) { Mark.undecided } else { Mark.blank }
-  })
-}
-
-fn completions(marks: [Mark]) -> List<List<Bool>> {
-  mark = marks.last() else return [[]]
-  var lines = List<List<Bool>>()
-  for start in completions(marks[..marks.size - 1]) {
-    if mark != :blank { lines.push(start + [true]) }
-    if mark != :filled { lines.push(start + [false]) }
-  }
-
-  lines
 }
 
 // Spaces separate the rows.

@@ -15,7 +15,7 @@ pub data Working { rounds: List<(Known, Known)>, known: Known }
 pub fn Working.undecided(self) -> Int { @known.sum(row => row.count(mark => mark == :undecided)) }
 
 // A reader begins with each given, as it's painted.
-pub fn known_at_first(design: Design) -> Known {
+fn known_at_first(design: Design) -> Known {
   var known = List.filled(design.picture.height, List.filled(design.picture.width, Mark.undecided))
   for cell in design.mask().cells_with(true) {
     known[cell.y][cell.x] = if design.picture.at(cell) { :filled } else { :blank }

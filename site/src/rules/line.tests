@@ -1,5 +1,6 @@
 import ./clue { clue_of }
-import ./helpers { marks_of, settle_by_trial }
+import ./helpers { marks_of }
+import ./trial { settle_by_trial }
 
 fn settles(runs: [Size], before: Str, after: Str) -> Bool {
   settle(Pattern(runs), marks_of(before)) == marks_of(after)

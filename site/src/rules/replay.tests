@@ -1,7 +1,7 @@
 import ./design { Design }
 import ./helpers { design_of }
 import ./layouts { solve_by_layouts }
-import ./model { RealSide, blotchy, with_some_givens }
+import ./random_pictures { RealSide, blotchy, with_some_givens }
 
 test "half a round that decides nothing is left out" {
   steps = steps_of(Puzzle(design_of(".#. .#.")))

@@ -1,6 +1,6 @@
 import ./helpers { design_of }
-import ./model { speckled }
 import ./picture { to_text }
+import ./random_pictures { speckled }
 import ./shelf { blank_design }
 
 fn rescue(text: Str) -> Shelf { rescued(text, Shelf("Fresh", blank_design)) }

@@ -1,7 +1,7 @@
 import ./design { Design }
 import ./grid { Side }
 import ./layouts { solve_by_layouts }
-import ./model { speckled, with_some_givens }
+import ./random_pictures { speckled, with_some_givens }
 
 test "it agrees with listing the layouts, after any number of rounds" (
   width: Side,

@@ -1,5 +1,5 @@
 import ./helpers { design_of }
-import ./model { speckled, with_some_givens }
+import ./random_pictures { speckled, with_some_givens }
 
 test "a picture comes back from its snapshot" (width: Side, height: Side, seed: u32) {
   picture = speckled(width, height, seed)

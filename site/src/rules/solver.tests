@@ -1,8 +1,9 @@
 import ./design { Design }
 import ./helpers { design_of, marks_of }
 import ./layouts { solve_by_layouts }
-import ./model { RealSide, ShortSide, blotchy, solve_by_trial, speckled, with_some_givens }
+import ./random_pictures { RealSide, ShortSide, blotchy, speckled, with_some_givens }
 import ./samples
+import ./trial { solve_by_trial }
 
 fn solution_of(design: Design) -> Solution { solve(Clues.of(design.picture), design.printed()) }
 

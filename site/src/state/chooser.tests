@@ -4,7 +4,7 @@ import ../helpers {
   givens_on, ink, open_design, open_with, pick, saved_picture, saved_text, store_text, verdict,
 }
 import ../rules/helpers as rule_helpers { design_of, giving, snowman }
-import ../rules/model { speckled }
+import ../rules/random_pictures { speckled }
 import ../rules/samples
 
 with test_tabs

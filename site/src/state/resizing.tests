@@ -9,8 +9,8 @@ import ../helpers {
 import ../rules/design { Design }
 import ../rules/edits { resized }
 import ../rules/grid { Side }
-import ../rules/model { speckled, with_some_givens }
 import ../rules/picture { to_text }
+import ../rules/random_pictures { speckled, with_some_givens }
 
 with test_tabs
 

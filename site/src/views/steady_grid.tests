@@ -7,7 +7,7 @@ import ../helpers {
 }
 import ../rules/design { Design }
 import ../rules/grid { Grid }
-import ../rules/model { speckled }
+import ../rules/random_pictures { speckled }
 import ./hands { Hand, lift, on_cell, press, slide }
 
 with test_tabs

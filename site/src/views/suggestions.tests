@@ -6,8 +6,8 @@ import ../rules/drawing { cell_size }
 import ../rules/grid { Cell }
 import ../rules/helpers as rule_helpers { picture_of, snowman }
 import ../rules/layouts { solve_by_layouts }
-import ../rules/model { blotchy }
 import ../rules/picture { flipped, to_text }
+import ../rules/random_pictures { blotchy }
 
 with test_tabs
 
