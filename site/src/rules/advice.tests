@@ -66,7 +66,7 @@ test "the suggestions agree with listing the layouts, at real sizes" (
   _ = expect_same_advice(Design(blotchy(width, height, seed)))
 }
 
-test "and on stuck puzzles that are drawn, noisy, wide, tall and of the largest size" {
+test "the suggestions agree with listing the layouts, on drawn, noisy, wide, tall and huge puzzles" {
   set_time_limit(2m)
   picture = each(
     samples.teacup,
@@ -78,7 +78,9 @@ test "and on stuck puzzles that are drawn, noisy, wide, tall and of the largest 
   expect not expect_same_advice(Design(picture)).is_empty()
 }
 
-test "and with givens, which stay given when they're flipped" (seed: u32) {
+test "the suggestions agree with listing the layouts, where a flipped given stays given" (
+  seed: u32,
+) {
   set_time_limit(2m)
   _ = expect_same_advice(with_some_givens(speckled(9, 8, seed, percent: 30), seed))
 }
@@ -100,12 +102,12 @@ test "advice about one picture isn't given for another" {
   expect advice.about(design_of("X. .#"), is_mirrored: false) is none
 }
 
-test "nor once Mirror has been switched" {
+test "advice isn't given once Mirror has been switched" {
   (design, is_mirrored) = (design_of("#. .#"), each(true, false))
   expect Advice.search(design, is_mirrored).about(design, not is_mirrored) is none
 }
 
-test "with Mirror on, they agree with listing the layouts, on lopsided pictures with givens" (
+test "mirrored suggestions agree with listing the layouts, on lopsided pictures with givens" (
   width: ShortSide,
   height: ShortSide,
   seed: u32,
@@ -116,7 +118,7 @@ test "with Mirror on, they agree with listing the layouts, on lopsided pictures 
   )
 }
 
-test "and on stuck puzzles of real sizes" {
+test "mirrored suggestions agree with listing the layouts, on stuck puzzles of real sizes" {
   set_time_limit(2m)
   picture = each(samples.teacup, blotchy(10, 25, 0), blotchy(25, 25, 5))
   expect not expect_same_advice(Design(picture), is_mirrored: true).is_empty()

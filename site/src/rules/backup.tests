@@ -21,7 +21,7 @@ test "a backup has no steps" {
     == `{"kind":"Picture Logic backup","pictures":[{"name":" Ant","rows":["#.","##"]}]}`
 }
 
-test "other text isn't taken for a backup" {
+test "text that isn't a whole backup isn't taken for one" {
   expect contents_of(
     each(
       "",
@@ -44,7 +44,7 @@ test "a picture is skipped only if its name, size and cells were all here before
   expect shelf.entries.map(entry => entry.work()) == [ant, renamed, reshaped, repainted, renamed]
 }
 
-test "and only if its givens match too" {
+test "a picture is skipped only if its givens match too" {
   works = ["#. ..", "X. ..", "#o .."].map(text => Work { name: "Ant", design: design_of(text) })
   own = works[each(0..3)]
   var shelf = Shelf(own.name, own.design)

@@ -4,7 +4,7 @@ import ./layouts { solve_by_layouts }
 import ./random_pictures { speckled, with_some_givens }
 import ./samples
 
-// The limits come from the ticket, and not from the table of aims.
+// The limits come from README.md's grades, and not from the table of aims.
 fn is_within(design: Design, aim: Aim) -> Bool {
   working = solve_by_layouts(design)
   working.undecided() == 0 and match aim {
@@ -42,7 +42,7 @@ test "givens ease a puzzle that's ready already" {
   expect count_added(sample("Rainy day"), each(Aim.tricky, Aim.moderate, Aim.gentle)) > 0
 }
 
-test "the snowman needs only a few" {
+test "the snowman needs only a few givens" {
   expect Puzzle(Design(snowman)).undecided() == 222 and snowman.count(true) == 62
   expect count_added(Design(snowman), :any_grade) <= 6
   expect count_added(Design(snowman), :moderate) <= 10
@@ -53,7 +53,7 @@ test "the longest diagonal can be made gentle" {
   expect Puzzle(diagonal).undecided() == 625 and count_added(diagonal, :gentle) == 24
 }
 
-test "so can the largest noise, and it meets each other aim too" {
+test "the largest noise can meet each aim, with fewer than 80 givens" {
   set_time_limit(2m)
   expect count_added(Design(speckled(25, 25, 1, percent: 30)), Aim.all[each(0..4)]) < 80
 }

@@ -15,13 +15,13 @@ expect settles([2], "#????", "##...")
 expect settles([3], "??.????", "...?##?")
 expect settles([1, 1], "??#??", "?.#.?")
 
-test "the longest lines, with the most runs and with the longest run" {
+test "the longest lines are settled, with the most runs and with the longest run" {
   expect settles([1; 13], "?".repeat(25), "#.".repeat(12) + "#")
   expect settles([25], "?".repeat(25), "#".repeat(25))
   expect settles([24], "?".repeat(25), "?{"#".repeat(23)}?")
 }
 
-test "it finds all that trying every line finds, for every short line and any known cells" {
+test "settling finds all that trying every line finds, for every short line and any known cells" {
   size = each(1..=6)
   for cells in 0..1 << size {
     runs = clue_of(List.filled_by(size, at => (cells >> at) & 1 == 1))

@@ -14,4 +14,6 @@ expect verdict_of("oo oo") == :unpainted
 expect [1, 2, 3, 4, 5, 7, 8, 40].map(rounds => difficulty(rounds).stars) == [1, 1, 2, 2, 3, 3, 4, 4]
 
 // These clues have just one answer, but it takes a trial to find it.
-test "having only one answer isn't enough" { expect verdict_of(".##. #..#") == :stuck(8) }
+test "having only one answer doesn't make a puzzle ready" {
+  expect verdict_of(".##. #..#") == :stuck(8)
+}

@@ -3,7 +3,7 @@ import ./grid { Side }
 import ./layouts { solve_by_layouts }
 import ./random_pictures { speckled, with_some_givens }
 
-test "it agrees with listing the layouts, after any number of rounds" (
+test "the scout agrees with listing the layouts, after any number of rounds" (
   width: Side,
   height: Side,
   seed: u32,

@@ -13,7 +13,7 @@ test "a row's first cell is its lowest bit" {
   expect packed(design_of("##......# ..#......")) == codec.base64([9, 2, 3, 1, 0, 0, 4, 0, 0, 0])
 }
 
-test "the givens follow the cells" {
+test "in a snapshot, the givens follow the cells" {
   expect packed(design_of("X# .o"))
     == codec.base64([2, 2, 3, 0, 0, 0, 0, 0, 0, 0, 1, 0, 0, 0, 2, 0, 0, 0])
 }

@@ -34,7 +34,11 @@ test "a round takes the rows and then the columns" {
   expect shows(round.after_columns, ".#. ### .#.")
 }
 
-test "it agrees with the plain solver" (width: ShortSide, height: ShortSide, seed: u32) {
+test "the solver agrees with trying every way to finish each line" (
+  width: ShortSide,
+  height: ShortSide,
+  seed: u32,
+) {
   picture = speckled(width, height, seed)
   for design in [Design(picture), with_some_givens(picture, seed, percent: 15)] {
     solution = solution_of(design)
@@ -68,7 +72,7 @@ test "every round of every sample agrees with listing the layouts" {
   for (_, picture) in samples.all { _ = expect_same_working(Design(picture)) }
 }
 
-test "so does every round of the largest puzzles, whether they're ready, slow or hopeless" {
+test "every round agrees with listing the layouts, on the largest ready, slow and hopeless puzzles" {
   set_time_limit(2m)
   solutions = List.filled_by(
     40,

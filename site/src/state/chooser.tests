@@ -32,7 +32,7 @@ test "the teacup gets 2 givens, as one step, and the same two each time" {
   expect choose_on(tab) == "Added 2 givens." and givens_on(tab) == first_choice
 }
 
-test "it counts just those that it adds to hers" {
+test "Choose givens counts just those that it adds to hers" {
   tab = open_design(giving(samples.teacup, [(4, 0), (0, 14)]))
   expect choose_on(tab) == "Added 1 given." and givens_on(tab) == ("4,0", "7,0 0,14")
 }
@@ -51,7 +51,7 @@ test "an aim that's already met changes nothing, and a stricter one eases the pu
   expect choose_on(tab) == "Added 3 givens." and tab.is_visible("4 rounds of reasoning")
 }
 
-test "it's disabled while nothing is painted" {
+test "Choose givens is disabled while nothing is painted" {
   tab = open_design(design_of("oo oo"))
   expect tab.is_disabled("Choose givens")
   tab.press("i")
@@ -65,7 +65,7 @@ test "typing an aim's first letter doesn't run a shortcut" {
   for tool in ["Give", "Mirror"] { expect tab.attribute(tool, "aria-pressed") == "false" }
 }
 
-test "Cancel adds nothing, and it can be started again" {
+test "Cancel adds no givens, and choosing can be started again" {
   tab = open_tab("/")
   tab.click("Choose givens")
   expect said(tab) == working
@@ -77,7 +77,7 @@ test "Cancel adds nothing, and it can be started again" {
 
 type Interruption = paint | give | change_and_undo | hold_a_stroke | open_a_twin | another_tab
 
-test "it adds nothing if the cells or givens change, or another picture is opened" {
+test "Choose givens adds nothing if the cells or givens change, or another picture is opened" {
   set_time_limit(120s)
   interruption = Interruption.all[each(0..Interruption.all.size)]
   (other, tab) = (open_tab("/"), open_tab("/"))
@@ -103,7 +103,7 @@ test "it adds nothing if the cells or givens change, or another picture is opene
   expect saved_text(tab).contains("givens") == (interruption == :give)
 }
 
-test "it doesn't save over a change that it hasn't heard of" {
+test "Choose givens doesn't save over a change that it hasn't heard of" {
   tab = open_with("#.. .#.")
   tab.click("Choose givens")
   theirs = saved_text(tab).replace(".#.", "..#")
@@ -112,14 +112,14 @@ test "it doesn't save over a change that it hasn't heard of" {
   expect said(tab) == "The puzzle changed, so none were added." and saved_text(tab) == theirs
 }
 
-test "with storage full, it keeps the changes that couldn't be saved" {
+test "with storage full, Choose givens keeps the changes that couldn't be saved" {
   tab = open_with("#.. .#.")
   tab.set_storage_full(true)
   tab.press("d")
   expect choose_on(tab) == "Added 1 given." and ink(tab) == "1,0 2,1"
 }
 
-test "it goes on through a rename, a second press and a look at another screen" {
+test "Choose givens goes on through a rename, a second press and a look at another screen" {
   tab = open_tab("/")
   for _ in 0..2 { tab.press_in("Choose givens", "enter") }
   tab.type("Picture's name", "Elevenses")

@@ -61,7 +61,7 @@ test "if nothing can be saved, the page says so, Undo still works, and no steps 
   expect not tab.is_visible(full_warning) and step_counts(tab) == [6, 20]
 }
 
-test "steps give way too when a copy of damaged text wouldn't fit" {
+test "steps give way when a copy of damaged text wouldn't fit" {
   set_time_limit(120s)
   tab = open_with_steps()
   (sound, damage) = each((`"next_id":2`, `"next_id":0`), (`"steps":[`, `"steps":[7,`))
@@ -142,7 +142,7 @@ test "the warning comes back at the next change that isn't saved" {
   expect tab.is_visible(full_warning)
 }
 
-test "the printout's setup is warned of and waits too, and either kind of change saves both" {
+test "the printout's setup is warned of and waits like a picture, and either kind of change saves both" {
   set_time_limit(120s)
   (first, second) = (open_tab("/"), open_tab("/"))
   first.set_storage_full(true)

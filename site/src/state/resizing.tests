@@ -56,7 +56,7 @@ test "cropped cells and givens come back after a reload, or a look at another pi
   expect ink(tab) == key and key.words().list().size == 31 and givens_on(tab) == ("1,0", "")
 }
 
-test "they come back after more sizes than there are saved steps" {
+test "cropped cells come back after more sizes than there are saved steps" {
   set_time_limit(120s)
   tab = open_with(("#".repeat(25) + " ").repeat(4))
   for _ in 0..22 { tab.press_in(role(:field, "Width"), "up") }
@@ -66,7 +66,7 @@ test "they come back after more sizes than there are saved steps" {
   expect count_filled(tab) == 100
 }
 
-test "they don't once the picture has changed in another way" {
+test "cropped cells don't come back once the picture has changed in another way" {
   set_time_limit(120s)
   tab = open_key()
   set_width(tab, 5)
@@ -76,7 +76,7 @@ test "they don't once the picture has changed in another way" {
   expect ink(tab) == "5,0 5,2 6,2 7,2 8,2 9,2"
 }
 
-test "they outlast damage to another picture, and damage to them costs nothing else" {
+test "cropped cells outlast damage to another picture, and damage to them costs nothing else" {
   set_time_limit(120s)
   tab = open_with("#.##.# ......")
   set_width(tab, 2)

@@ -113,7 +113,7 @@ test "a rename keeps the steps that its tab hasn't heard of" {
   expect ink(tab) == "1,0" and tab.value("Picture's name") == "Dot"
 }
 
-test "a rename that's only heard of at the next change takes no steps either" {
+test "a rename that's only heard of at the next change takes no steps away" {
   tab = open_with_dot()
   press_times(tab, "d", 23)
   store_text(tab, saved_text(tab).replace("Test card", "Dot"), is_heard: false)

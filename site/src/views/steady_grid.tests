@@ -40,7 +40,7 @@ test "the grid stays put during a stroke, though the cards below it change" {
   expect tab.is_visible("Trying every cell…") and tab.bounding_box("Your picture") == before
 }
 
-test "and when the page is scrolled to the foot of five pairs, whose names take two lines each" {
+test "the grid stays put with the page scrolled to the foot of five pairs, each named in two lines" {
   set_time_limit(2m)
   half = speckled(13, 25, 3, percent: 42)
   tab = open_design(Design(Grid.filled_by(25, 25, (x, y) => half.rows[y][min(x, 24 - x)])))

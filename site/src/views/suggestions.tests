@@ -98,7 +98,7 @@ test "a suggestion can be undone" {
   expect offers(tab) == before
 }
 
-test "a double click makes just one change" {
+test "a double click on a suggestion makes just one change" {
   tab = open_tab("/")
   wait(1s)
   tab.double_click(first_offer)
@@ -112,7 +112,7 @@ test "a filled cell is offered for erasing" {
   expect row_clues(tab) == "0 | 1"
 }
 
-test "it says so when no single change helps" {
+test "the page says so when no single change helps" {
   tab = open_with("#...#... .#...#.. ..#...#. ...#...# ".repeat(2))
   expect offers(tab).is_empty() and tab.has_text(css(".suggestions"), "No single cell helps")
 }
@@ -278,7 +278,7 @@ test "a pair is offered where it helps, even if no cell helps alone" {
   expect offers(tab).size == 5 and tab.is_visible("The best 5 of 12.")
 }
 
-test "when nothing helps with Mirror on, it doesn't speak for Mirror off" {
+test "when nothing helps with Mirror on, the page doesn't speak for Mirror off" {
   tab = open_mirrored("#...#... .#...#.. ..#...#. ...#...# ".repeat(2))
   expect offers(tab).is_empty() and tab.has_text(css(".suggestions"), "while Mirror is on")
 }

@@ -51,7 +51,7 @@ test "an attempt leaves the picture alone, and lasts until that changes" {
   expect ink(tab) == "4,0"
 }
 
-test "its clues are boxed as on the sheets" {
+test "Try it's clues are boxed as on the sheets" {
   tab = open_with("#.########............... ##################.......")
   tab.click("Print")
   on_sheet = tab.attribute(css(".preview .puzzle-sheet .clue-boxes"), "d")

@@ -25,7 +25,7 @@ test "the replay shows what each step settles, and ends on the shading" {
   expect cells_in(tab, ".shading") == "0,2 1,2 0,3 1,3"
 }
 
-test "it can be paused, moved by hand and played again" {
+test "the replay can be paused, moved by hand and played again" {
   tab = open_with(".#. ### .#.")
   tab.click("Watch it solve")
   tab.click("Pause")
@@ -47,7 +47,7 @@ test "a puzzle that can't be begun says so" {
   expect said(tab).ends_with("a reader can't begin.") and tab.is_disabled("Replay")
 }
 
-test "the painting keys do nothing here, and New goes back to painting" {
+test "the painting keys do nothing during the replay, and New goes back to painting" {
   tab = open_tab("/")
   tab.click("Watch it solve")
   tab.press("i")
@@ -69,7 +69,7 @@ test "the replay starts with just the givens marked, and they aren't a step" {
   expect said(tab).starts_with("Round 3:") and said(tab).ends_with("That's the whole picture.")
 }
 
-test "it says why there's no step after the givens" {
+test "the replay says why there's no step after the givens" {
   (text, reason) = each(
     ("Xo oX", "Every cell is given, so there's nothing to work out."),
     ("#.o .#. ..#", "No line settles a cell that isn't given, so a reader can't begin."),
